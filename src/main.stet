@@ -1,0 +1,31 @@
+// suggest --listen HOST:PORT --phrases FILE
+//
+// Suggests phrases for what's typed in search boxes. README.md describes the protocol.
+
+import cli
+import io
+import net
+import tasks
+import server/listener
+import ./phrases
+import ./talk
+
+data Options is cli.Cli {
+  listen: net.Address,  // where front ends connect
+  phrases: cli.File,    // the list of phrases, with a count and then a phrase on each line
+}
+
+// The exit code is 2 for a bad option, and 1 for any other failure.
+fn main() {
+  Options { listen: address, phrases: file } = cli.read<Options>("suggest")
+  ranked = phrases.parse(io.read(file.path()))
+  has_listened = listener.serve(
+    address.host,
+    address.port,
+    talk.options,
+    port => Console.line("listening on {address.line_with_port(port)}"),
+    connection => talk.handle_connection(edit connection, ranked),
+    talk.send_goodbye,
+  )
+  if not has_listened { tasks.quit(1) }
+}

@@ -1,0 +1,49 @@
+// These tests run the real main on a simulated network and clock.
+import server/scenarios { checkpoint, send_sigterm, write_bytes }
+
+with scenarios
+
+const places = "900 New York\n500 New Delhi\n300 Newark\n800 Paris\n40 Parma\n700 São Paulo\n"
+
+fn with_server(scenario: fn()) {
+  scenarios.run(
+    main,
+    settings: ["--listen", "127.0.0.1:8090", "--phrases", "places.txt"],
+    files: [("places.txt", places)],
+    scenario,
+  )
+}
+
+// Sends lines on the named connection, which stays open, and returns the lines that come back.
+fn send(connection: Str, lines: [Str]) -> List<Text> {
+  reply = write_bytes(connection, lines.map(line => "{line}\n").join(""), 1s)
+  reply.bytes().utf8_lossy().lines().map(line => copy line)
+}
+
+test "a box gets the phrases that start with its text, the most popular first" {
+  with_server(() => {
+    expect send("a", [`ask box 1 "PA"`])
+      == [`suggest box 1 [{"phrase":"Paris"},{"phrase":"Parma"}]`]
+    expect send("a", [`ask box 2 "x"`]) == ["suggest box 2 []"]
+  })
+}
+
+test "a bad text is refused, and a line that isn't a command closes the connection" {
+  with_server(() => {
+    expect send("a", ["ask box 1 pa"]) == ["refuse box 1 bad_text"]
+
+    reply = write_bytes("a", "hello\nask box 2 \"x\"\n", 1s)
+    expect reply.bytes() == "error bad_command\n"
+    expect reply.is_closed()
+  })
+}
+
+test "a shutdown doesn't wait for an idle front end" {
+  with_server(() => {
+    expect send("a", [`ask box 1 "x"`]) == ["suggest box 1 []"]
+    since = checkpoint()
+    send_sigterm()
+    expect since.exit_codes() == [0]
+    expect checkpoint().at - since.at < 1000
+  })
+}

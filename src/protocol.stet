@@ -1,0 +1,48 @@
+// The lines that a front end and the server exchange. README.md describes them.
+import json { Json }
+import ./letters { max_letters }
+
+// This leaves room for the longest name and number, and the longest text with every letter escaped.
+pub const max_line_size = 4096
+
+pub type BoxName = Text where 1 <= it.size <= 64 and it.bytes.all(byte => byte is '!'..='~')
+
+// The front end numbers each box's requests in rising order.
+pub type RequestNumber = Int where it >= 0
+
+pub data Request { box: BoxName, number: RequestNumber }
+
+// Why a request gets no suggestions.
+pub type Refusal = bad_text | too_long
+
+pub type Typed = letters(List<Char>) | unreadable(Refusal)
+pub type Command = ask(Request, Typed)
+
+pub data Suggestion is Json { phrase: Text }
+
+// Returns none if the line isn't a command. Whatever is wrong after a request's number concerns
+// only that box, so such a line still is one.
+pub fn parse_command(line: [u8]) -> Command? {
+  (verb, arguments) = line.cut(' ')
+  (name, rest) = (try arguments).cut(' ')
+  box = try BoxName.of(try name.utf8())
+  if verb != "ask" { return none }
+
+  (digits, quoted) = (try rest).cut(' ')
+  number = try RequestNumber.of(try digits.parse_digits(10))
+  :ask(Request { box, number }, parse_typed(quoted else []))
+}
+
+fn parse_typed(quoted: [u8]) -> Typed {
+  text = json.decode<Text>(quoted) catch _ { return :unreadable(:bad_text) }
+  typed = letters.folded(letters.composed(text))
+  if typed.size > max_letters { :unreadable(:too_long) } else { :letters(typed) }
+}
+
+pub fn suggest_line(request: Request, suggestions: List<Suggestion>) -> Text {
+  "suggest {request.box} {request.number} {json.encode(suggestions)}\n"
+}
+
+pub fn refuse_line(request: Request, refusal: Refusal) -> Text {
+  "refuse {request.box} {request.number} {refusal.name}\n"
+}
