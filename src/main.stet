@@ -7,8 +7,10 @@ import io
 import net
 import tasks
 import server/listener
+import ./letters
 import ./phrases
 import ./talk
+import ./trie { Trie }
 
 data Options is cli.Cli {
   listen: net.Address,  // where front ends connect
@@ -19,12 +21,13 @@ data Options is cli.Cli {
 fn main() {
   Options { listen: address, phrases: file } = cli.read<Options>("suggest")
   ranked = phrases.parse(io.read(file.path()))
+  index = Trie.new(ranked.map(phrase => letters.folded(phrase)))
   has_listened = listener.serve(
     address.host,
     address.port,
     talk.options,
     port => Console.line("listening on {address.line_with_port(port)}"),
-    connection => talk.handle_connection(edit connection, ranked),
+    connection => talk.handle_connection(edit connection, ranked, index),
     talk.send_goodbye,
   )
   if not has_listened { tasks.quit(1) }

@@ -1,33 +1,42 @@
 // Handles one front end's connection.
 import net
 import server/listener
-import ./letters
 import ./protocol { Command, Suggestion, max_line_size }
+import ./trie { Trie, no_phrase }
 
 const max_suggestions = 5
 
 pub const options: listener.Options = listener.Options { shutdown_timeout: 4s }
 
-pub fn handle_connection(edit connection: listener.Connection, phrases: [Text]) {
+pub fn handle_connection(edit connection: listener.Connection, phrases: [Text], index: Trie) {
   loop {
     connection.mark_idle()
     line = connection.read_line(max_line_size)
 
     // A bad line closes the connection, since the client may be speaking some other protocol.
     command = protocol.parse_command(line) else return connection.send("error bad_command\n")
-    connection.send(run_command(command, phrases))
+    connection.send(run_command(command, phrases, index))
   }
 }
 
-fn run_command(command: Command, phrases: [Text]) -> Text {
+fn run_command(command: Command, phrases: [Text], index: Trie) -> Text {
   match command {
     :ask(request, :unreadable(refusal)) => protocol.refuse_line(request, refusal)
-    :ask(request, :letters(typed)) => {
-      found = phrases.filter(phrase => letters.folded(phrase).first_items(typed.size) == typed)
-      suggestions = found.first_items(max_suggestions).map(phrase => Suggestion { phrase })
-      protocol.suggest_line(request, suggestions)
-    }
+    :ask(request, :letters(typed)) => protocol.suggest_line(request, suggest(typed, phrases, index))
   }
+}
+
+fn suggest(typed: [Char], phrases: [Text], index: Trie) -> List<Suggestion> {
+  var node = trie.root
+  for letter in typed { node = index.child(node, letter) else return [] }
+
+  var suggestions = List<Suggestion>(), rank = index.best_from(node, 0)
+  while rank != no_phrase and suggestions.size < max_suggestions {
+    suggestions.push(Suggestion { phrase: phrases[rank] })
+    rank = index.best_from(node, rank + 1)
+  }
+
+  suggestions
 }
 
 pub fn send_goodbye(socket: net.Conn, reason: listener.EndReason) {
