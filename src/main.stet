@@ -21,7 +21,7 @@ data Options is cli.Cli {
 fn main() {
   Options { listen: address, phrases: file } = cli.read<Options>("suggest")
   ranked = phrases.parse(io.read(file.path()))
-  index = Trie.new(ranked.map(phrase => letters.folded(phrase)))
+  index = Frozen.of(Trie.new(ranked.map(phrase => letters.folded(phrase))))
   has_listened = listener.serve(
     address.host,
     address.port,

@@ -2,13 +2,16 @@
 import net
 import server/listener
 import ./protocol { Command, Suggestion, max_line_size }
-import ./trie { Trie, no_phrase }
-
-const max_suggestions = 5
+import ./search { Search }
+import ./trie { Trie }
 
 pub const options: listener.Options = listener.Options { shutdown_timeout: 4s }
 
-pub fn handle_connection(edit connection: listener.Connection, phrases: [Text], index: Trie) {
+pub fn handle_connection(
+  edit connection: listener.Connection,
+  phrases: [Text],
+  index: Frozen<Trie>,
+) {
   loop {
     connection.mark_idle()
     line = connection.read_line(max_line_size)
@@ -19,24 +22,17 @@ pub fn handle_connection(edit connection: listener.Connection, phrases: [Text], 
   }
 }
 
-fn run_command(command: Command, phrases: [Text], index: Trie) -> Text {
+fn run_command(command: Command, phrases: [Text], index: Frozen<Trie>) -> Text {
   match command {
     :ask(request, :unreadable(refusal)) => protocol.refuse_line(request, refusal)
     :ask(request, :letters(typed)) => protocol.suggest_line(request, suggest(typed, phrases, index))
   }
 }
 
-fn suggest(typed: [Char], phrases: [Text], index: Trie) -> List<Suggestion> {
-  var node = trie.root
-  for letter in typed { node = index.child(node, letter) else return [] }
-
-  var suggestions = List<Suggestion>(), rank = index.best_from(node, 0)
-  while rank != no_phrase and suggestions.size < max_suggestions {
-    suggestions.push(Suggestion { phrase: phrases[rank] })
-    rank = index.best_from(node, rank + 1)
-  }
-
-  suggestions
+fn suggest(typed: [Char], phrases: [Text], index: Frozen<Trie>) -> List<Suggestion> {
+  var search = Search.new(index, typed)
+  while not search.is_done() { search.step() }
+  search.matches.map(found => Suggestion { phrase: phrases[found.rank], mistakes: found.mistakes })
 }
 
 pub fn send_goodbye(socket: net.Conn, reason: listener.EndReason) {

@@ -1,7 +1,4 @@
-// With so few letters, generated keys often share a prefix.
-type Letter = a | b | c
-
-fn spelled(word: [Letter]) -> List<Char> { word.flat_map(letter => letter.name.char_list()) }
+import ./model { Letter, spelled }
 
 fn Trie.ranks_starting(self, prefix: [Char]) -> List<Rank> {
   var node = root
@@ -20,7 +17,7 @@ test "a prefix leads to just the phrases that start with it, by rank" (
   words: List<List<Letter>>,
   word: List<Letter>,
 ) {
-  keys = Set.of(words.map(spelled)).keys()
+  keys = model.distinct_keys(words)
   trie = Trie.new(keys)
   for size in 0..=word.size {
     prefix = spelled(word[..size])

@@ -1,0 +1,45 @@
+// A slow, plain version of the search, written from the rules in NOTES.md. It shares no code with
+// the real one, and mustn't, or one slip would change both.
+
+// With so few letters, generated words often nearly match.
+pub type Letter = a | b | c
+
+pub fn spelled(word: [Letter]) -> List<Char> { word.flat_map(letter => letter.name.char_list()) }
+
+pub fn distinct_keys(words: [List<Letter>]) -> List<List<Char>> {
+  Set.of(words.map(spelled)).keys()
+}
+
+// The fewest wrong, missing, extra or swapped letters between `typed` and a prefix of `key`.
+pub fn distance(typed: [Char], key: [Char]) -> Int {
+  var costs = List.filled_by(typed.size + 1, i => List.filled_by(key.size + 1, j => i + j))
+  for i in 1..=typed.size {
+    for j in 1..=key.size {
+      diagonal = costs[i - 1][j - 1] + Int(typed[i - 1] != key[j - 1])
+      costs[i][j] = min(diagonal, min(costs[i - 1][j], costs[i][j - 1]) + 1)
+      if i > 1 and j > 1 and typed[i - 1] == key[j - 2] and typed[i - 2] == key[j - 1] {
+        costs[i][j] = min(costs[i][j], costs[i - 2][j - 2] + 1)
+      }
+    }
+  }
+
+  costs[typed.size].min() else panic("a row has at least one item")
+}
+
+// Returns the mistakes and the rank of each of the best five phrases.
+pub fn best(keys: [List<Char>], typed: [Char]) -> List<(Int, Int)> {
+  allowed = if typed.size >= 6 { 2 } else if typed.size >= 3 { 1 } else { 0 }
+  all = List.filled_by(keys.size, rank => (distance(typed, keys[rank]), Int(rank)))
+  copy all.filter(((mistakes, _)) => mistakes <= allowed).sorted().first_items(5)
+}
+
+// Returns every word of up to `max_size` letters, the shortest first.
+pub fn all_words(alphabet: Str, max_size: Size) -> List<List<Char>> {
+  var words: List<List<Char>> = [[]], at = 0
+  while words[at].size < max_size {
+    for letter in alphabet.chars { words.push(words[at] + [letter]) }
+    at += 1
+  }
+
+  words
+}

@@ -1,0 +1,63 @@
+import random
+import ./model { Letter }
+
+// Runs the search to its end, and returns each match's mistakes and rank.
+fn Search.finish(edit self) -> List<(Int, Int)> {
+  while not @is_done() { @step() }
+  @matches.map(found => (Int(found.mistakes), Int(found.rank)))
+}
+
+fn fresh(trie: Frozen<Trie>, typed: [Char]) -> List<(Int, Int)> {
+  var search = Search.new(trie, typed)
+  search.finish()
+}
+
+// The phrases are given by rank. Each result is a phrase and its number of mistakes.
+fn suggest(phrases: [Str], typed: Str) -> List<Text> {
+  trie = Frozen.of(Trie.new(phrases.map(phrase => phrase.char_list())))
+  fresh(trie, typed.char_list()).map(((mistakes, rank)) => "{phrases[rank]} {mistakes}")
+}
+
+test "a wrong, missing, extra or swapped letter is one mistake, wherever it is" {
+  typed = each("xlan", "plxn", "plax", "lane", "plne", "xplan", "plaan", "lpan", "paln", "plna")
+  expect suggest(["planet"], typed) == ["planet 1"]
+}
+
+test "a longer text is allowed more mistakes" {
+  expect suggest(["planet"], "px").is_empty()
+  expect suggest(["planet"], "plx") == ["planet 1"]
+  expect suggest(["planet"], "pxaxe").is_empty()
+  expect suggest(["planet"], "lpante") == ["planet 2"]
+  expect suggest(["planet"], "planetxx") == ["planet 2"]
+  expect suggest(["planet"], "planetxxx").is_empty()
+}
+
+test "the least popular exact match is above every corrected one" {
+  phrases = ["cart", "cars", "care", "card", "carp", "carb", "cat"]
+  expect suggest(phrases, "cat") == ["cat 0", "cart 1", "cars 1", "care 1", "card 1"]
+}
+
+test "an empty text gets the most popular phrases, if there are any" {
+  expect suggest(["f", "e", "d", "c", "b", "a"], "") == ["f 0", "e 0", "d 0", "c 0", "b 0"]
+  expect suggest([], each("", "abc", "abcdef")).is_empty()
+}
+
+test "the longest text can match the longest phrase, even if its letters are all the same" {
+  phrase = "a".repeat(256)
+  expect suggest([phrase], "b{"a".repeat(254)}b") == ["{phrase} 2"]
+}
+
+test "a search agrees with the model" (words: List<List<Letter>>, word: List<Letter>) {
+  keys = model.distinct_keys(words)
+  typed = model.spelled(word)
+  expect fresh(Frozen.of(Trie.new(keys)), typed) == model.best(keys, typed)
+}
+
+test "every short text agrees with the model, on sparse lists and on dense ones" {
+  set_time_limit(120s)
+  var keys = model.all_words("abc", 7), rng = random.new(1)
+  rng.shuffle(edit keys)
+  keys.truncate(each(4, 15, 60))
+  trie = Frozen.of(Trie.new(keys))
+  for typed in model.all_words("abc", 7) { expect fresh(trie, typed) == model.best(keys, typed) }
+}
