@@ -25,6 +25,19 @@ pub fn Alignments.new(take trie: Frozen<Trie>, take typed: List<Char>) -> Alignm
   Alignments { trie, typed, rows: List.filled(max_mistakes + 1, Row()) }
 }
 
+// Changes the text. A cell depends only on its own prefix, so those that both texts share are kept.
+pub fn Alignments.retype(edit self, take typed: List<Char>) {
+  shared = shared_prefix_size(@typed, typed)
+  for edit row in @rows { row.truncate(shared + 1) }
+  @typed = typed
+}
+
+fn shared_prefix_size(a: [Char], b: [Char]) -> Size {
+  var size: Size = 0
+  while size < a.size and size < b.size and a[size] == b[size] { size += 1 }
+  size
+}
+
 pub fn Alignments.is_complete(self, mistakes: Mistakes) -> Bool {
   @rows[mistakes].size > @typed.size
 }

@@ -27,6 +27,13 @@ pub fn Search.new(take trie: Frozen<Trie>, take typed: List<Char>) -> Search {
   Search { alignments: Alignments.new(trie, typed) }
 }
 
+// Drops the search for the old text, finished or not, and keeps the work that the new one can use.
+pub fn Search.retype(edit self, take typed: List<Char>) {
+  @alignments.retype(typed)
+  @mistakes = 0
+  @matches.clear()
+}
+
 pub fn Search.is_done(self) -> Bool {
   @matches.size == max_matches or @mistakes > allowed_mistakes(@alignments.typed.size)
 }

@@ -61,3 +61,63 @@ test "every short text agrees with the model, on sparse lists and on dense ones"
   trie = Frozen.of(Trie.new(keys))
   for typed in model.all_words("abc", 7) { expect fresh(trie, typed) == model.best(keys, typed) }
 }
+
+type Edit = append(Letter) | backspace | insert(u8, Letter) | paste(List<Letter>)
+
+fn edited(typed: [Char], change: Edit) -> List<Char> {
+  match change {
+    :append(letter) => typed + model.spelled([letter])
+    :backspace => copy typed[..max(typed.size - 1, 0)]
+    :insert(place, letter) => {
+      at = Int(place) % (typed.size + 1)
+      typed[..at] + model.spelled([letter]) + typed[at..]
+    }
+    :paste(word) => model.spelled(word)
+  }
+}
+
+test "after any edits, each cut short at any step, the list is that of a fresh search" (
+  words: List<List<Letter>>,
+  changes: List<(Edit, u8)>,
+) {
+  keys = model.distinct_keys(words)
+  trie = Frozen.of(Trie.new(keys))
+  var typed = List<Char>(), search = Search.new(trie, [])
+  for (change, steps) in changes {
+    typed = edited(typed, change)
+    search.retype(typed)
+    var finished = copy search
+    found = finished.finish()
+    expect found == fresh(trie, typed) and found == model.best(keys, typed)
+
+    for _ in 0..steps % 32 {
+      if not search.is_done() { search.step() }
+    }
+  }
+}
+
+fn Search.count_steps(edit self, typed: Str) -> Int {
+  @retype(typed.char_list())
+  var steps = 0
+  while not @is_done() {
+    @step()
+    steps += 1
+  }
+
+  steps
+}
+
+// For each number of mistakes, a search takes a step for each new cell, and one to rank.
+test "a keystroke pays only for its own letter, and a backspace for none" {
+  var search = Search.new(Frozen.of(Trie.new(["international".char_list()])), [])
+  expect search.count_steps("intrenatio") == 3 * (11 + 1)
+  expect search.count_steps("intrenation") == 3 * (1 + 1)
+  expect search.count_steps("intrenati") == 3
+}
+
+test "the work of a search that was cut short is reused too" {
+  var search =
+    Search.new(Frozen.of(Trie.new(["international".char_list()])), "intrenatio".char_list())
+  for _ in 0..8 { search.step() }
+  expect search.count_steps("intrenation") == 3 * (12 + 1) - 8
+}
