@@ -22,16 +22,25 @@ fn send(connection: Str, lines: [Str]) -> List<Text> {
 
 test "a box gets the phrases that start with its text, the most popular first" {
   with_server(() => {
-    expect send("a", [`ask box 1 "PA"`])
-      == [`suggest box 1 [{"phrase":"Paris","mistakes":0},{"phrase":"Parma","mistakes":0}]`]
+    expect send("a", [`ask box 1 "PA"`]) == [
+      `suggest box 1 [{"phrase":"Paris","mistakes":0,"marks":[[0,2]]},{"phrase":"Parma","mistakes":0,"marks":[[0,2]]}]`,
+    ]
     expect send("a", [`ask box 2 "x"`]) == ["suggest box 2 []"]
   })
 }
 
 test "a corrected phrase comes after an exact one, though it's more popular" {
   with_server(() => {
-    expect send("a", [`ask box 1 "parm"`])
-      == [`suggest box 1 [{"phrase":"Parma","mistakes":0},{"phrase":"Paris","mistakes":1}]`]
+    expect send("a", [`ask box 1 "parm"`]) == [
+      `suggest box 1 [{"phrase":"Parma","mistakes":0,"marks":[[0,4]]},{"phrase":"Paris","mistakes":1,"marks":[[0,3]]}]`,
+    ]
+  })
+}
+
+test "marks count letters, and not bytes" {
+  with_server(() => {
+    expect send("a", [`ask box 1 "sao pa"`])
+      == [`suggest box 1 [{"phrase":"São Paulo","mistakes":1,"marks":[[0,1],[2,6]]}]`]
   })
 }
 

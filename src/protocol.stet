@@ -18,7 +18,8 @@ pub type Refusal = bad_text | too_long
 pub type Typed = letters(List<Char>) | unreadable(Refusal)
 pub type Command = ask(Request, Typed)
 
-pub data Suggestion is Json { phrase: Text, mistakes: Int }
+// Each mark is the start and the end of a run of the phrase's letters.
+pub data Suggestion is Json { phrase: Text, mistakes: Int, marks: List<(Size, Size)> }
 
 // Returns none if the line isn't a command. Whatever is wrong after a request's number concerns
 // only that box, so such a line still is one.

@@ -1,6 +1,8 @@
 // Handles one front end's connection.
 import net
 import server/listener
+import ./letters
+import ./marks
 import ./protocol { Command, Suggestion, max_line_size }
 import ./search { Search }
 import ./trie { Trie }
@@ -32,7 +34,13 @@ fn run_command(command: Command, phrases: [Text], index: Frozen<Trie>) -> Text {
 fn suggest(typed: [Char], phrases: [Text], index: Frozen<Trie>) -> List<Suggestion> {
   var search = Search.new(index, typed)
   while not search.is_done() { search.step() }
-  search.matches.map(found => Suggestion { phrase: phrases[found.rank], mistakes: found.mistakes })
+  search.matches.map(found => suggestion(typed, phrases[found.rank], found.mistakes))
+}
+
+fn suggestion(typed: [Char], phrase: Str, mistakes: Size) -> Suggestion {
+  marked = marks.positions(typed, letters.folded(phrase), mistakes)
+    else panic("the search found that this phrase is within that many mistakes")
+  Suggestion { phrase, mistakes, marks: marks.runs(marked).map(run => (run.start, run.end)) }
 }
 
 pub fn send_goodbye(socket: net.Conn, reason: listener.EndReason) {

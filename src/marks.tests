@@ -1,0 +1,46 @@
+import ./model
+
+// Puts brackets around the marked letters.
+fn shown(typed: Str, phrase: Str, mistakes: Size) -> Text? {
+  key = phrase.char_list()
+  marked = runs(try positions(typed.char_list(), key, mistakes))
+  var text = ""
+  for at, letter in key {
+    if marked.any(run => run.start == at) { text.push('[') }
+    text.push_char(letter)
+    if marked.any(run => run.end == at + 1) { text.push(']') }
+  }
+
+  text
+}
+
+expect shown("", "planet", 0) == "planet"
+expect shown("pla", "planet", 0) == "[pla]net"
+expect shown("plxn", "planet", 1) == "[pl]a[n]et"
+expect shown("lane", "planet", 1) == "p[lane]t"
+expect shown("plxan", "planet", 1) == "[plan]et"
+expect shown("paln", "planet", 1) == "[plan]et"
+expect shown("planetxx", "planet", 2) == "[planet]"
+expect shown("sao p", "são paulo", 1) == "[s]ã[o p]aulo"
+expect shown("plxx", "planet", 1) is none
+
+// The "o" could also be a wrong letter, which would leave it unmarked.
+expect shown("helo", "hello", 1) == "[hel]l[o]"
+
+test "every match can be marked, with typed letters, and each mistake costs at most one mark" {
+  set_time_limit(120s)
+  keys = model.all_words("abc", 5)
+  for typed in model.all_words("abc", 5) {
+    for key in keys {
+      mistakes = model.distance(typed, key)
+      if mistakes > 2 { continue }
+
+      marked = positions(typed, key, mistakes) else panic("a match has no marks")
+      expect marked.size >= typed.size - mistakes
+      expect marked == Set.of(marked).keys().sorted()
+      for letter in "abc".chars {
+        expect marked.count(at => key[at] == letter) <= typed.count(other => other == letter)
+      }
+    }
+  }
+}
