@@ -7,10 +7,9 @@ import io
 import net
 import tasks
 import server/listener
-import ./letters
+import ./catalog { Catalog }
 import ./phrases
 import ./talk
-import ./trie { Trie }
 
 data Options is cli.Cli {
   listen: net.Address,  // where front ends connect
@@ -20,14 +19,13 @@ data Options is cli.Cli {
 // The exit code is 2 for a bad option, and 1 for any other failure.
 fn main() {
   Options { listen: address, phrases: file } = cli.read<Options>("suggest")
-  ranked = phrases.parse(io.read(file.path()))
-  index = Frozen.of(Trie.new(ranked.map(phrase => letters.folded(phrase))))
+  catalog = Catalog.new(phrases.parse(io.read(file.path())))
   has_listened = listener.serve(
     address.host,
     address.port,
     talk.options,
     port => Console.line("listening on {address.line_with_port(port)}"),
-    connection => talk.handle_connection(edit connection, ranked, index),
+    connection => talk.handle_connection(edit connection, catalog),
     talk.send_goodbye,
   )
   if not has_listened { tasks.quit(1) }

@@ -44,6 +44,15 @@ test "marks count letters, and not bytes" {
   })
 }
 
+test "an older request is refused until its box is closed, and only on its own connection" {
+  with_server(() => {
+    expect send("a", [`ask box 5 "x"`]) == ["suggest box 5 []"]
+    expect send("a", [`ask box 4 "x"`]) == ["refuse box 4 stale"]
+    expect send("b", [`ask box 4 "x"`]) == ["suggest box 4 []"]
+    expect send("a", ["close box", `ask box 1 "x"`]) == ["suggest box 1 []"]
+  })
+}
+
 test "a bad text is refused, and a line that isn't a command closes the connection" {
   with_server(() => {
     expect send("a", ["ask box 1 pa"]) == ["refuse box 1 bad_text"]

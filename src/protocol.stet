@@ -13,10 +13,10 @@ pub type RequestNumber = Int where it >= 0
 pub data Request { box: BoxName, number: RequestNumber }
 
 // Why a request gets no suggestions.
-pub type Refusal = bad_text | too_long
+pub type Refusal = bad_text | too_long | stale | too_many_boxes
 
 pub type Typed = letters(List<Char>) | unreadable(Refusal)
-pub type Command = ask(Request, Typed)
+pub type Command = ask(Request, Typed) | close(BoxName)
 
 // Each mark is the start and the end of a run of the phrase's letters.
 pub data Suggestion is Json { phrase: Text, mistakes: Int, marks: List<(Size, Size)> }
@@ -27,6 +27,7 @@ pub fn parse_command(line: [u8]) -> Command? {
   (verb, arguments) = line.cut(' ')
   (name, rest) = (try arguments).cut(' ')
   box = try BoxName.of(try name.utf8())
+  if verb == "close" and rest is none { return :close(box) }
   if verb != "ask" { return none }
 
   (digits, quoted) = (try rest).cut(' ')

@@ -17,6 +17,8 @@ test "a text has at most 256 letters" {
   expect parse_command("ask b-1 7 \"{"é".repeat(257)}\"") == ask(:unreadable(:too_long))
 }
 
+expect parse_command("close b-1") == :close("b-1")
+
 test "anything else isn't a command" {
   line = each(
     "",
@@ -27,6 +29,8 @@ test "anything else isn't a command" {
     `ask b 9223372036854775808 ""`,
     `ask é 1 ""`,
     "ask {"b".repeat(65)} 1 \"\"",
+    "close",
+    "close b 1",
     `tell b 1 ""`,
   )
   expect parse_command(line) is none

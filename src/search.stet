@@ -34,8 +34,10 @@ pub fn Search.retype(edit self, take typed: List<Char>) {
   @matches.clear()
 }
 
+pub fn Search.typed(self) -> [Char] { @alignments.typed }
+
 pub fn Search.is_done(self) -> Bool {
-  @matches.size == max_matches or @mistakes > allowed_mistakes(@alignments.typed.size)
+  @matches.size == max_matches or @mistakes > allowed_mistakes(@typed().size)
 }
 
 pub fn Search.step(edit self) {

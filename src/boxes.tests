@@ -1,0 +1,114 @@
+import ./model { Letter }
+
+const keys: List<List<Char>> =
+  ["abc", "abcabc", "bca", "aabbcc", "cabbac", "ab", "c"].map(phrase => phrase.char_list())
+
+fn new_boxes() -> Boxes { Boxes.new(Frozen.of(Trie.new(keys))) }
+
+fn Boxes.enter(edit self, box: Str, number: Int, text: Str) -> Refusal? {
+  @ask(Request { box, number }, :letters(text.char_list()))
+}
+
+// Takes turns until no box is waiting, and returns the requests in the order of their answers.
+fn Boxes.finish(edit self) -> List<Text> {
+  var answered = List<Text>()
+  while @has_work() {
+    if @take_turn() is some(answer) {
+      answered.push("{answer.request.box} {answer.request.number}")
+    }
+  }
+
+  answered
+}
+
+test "a newer request replaces one that's partway through" {
+  var boxes = new_boxes()
+  expect boxes.enter("a", 1, "abcab") is none
+  expect boxes.take_turn() is none
+  expect boxes.enter("a", 2, "abcabc") is none
+  expect boxes.finish() == ["a 2"]
+}
+
+test "a request that isn't the newest is refused, before an answer and after it" {
+  var boxes = new_boxes()
+  expect boxes.enter("a", 5, "ab") is none
+  expect boxes.enter("a", each(4, 5), "a") == :stale
+  expect boxes.finish() == ["a 5"]
+  expect boxes.enter("a", each(4, 5), "a") == :stale
+  expect boxes.finish().is_empty()
+}
+
+test "a quick search isn't kept waiting by a slow one that came first" {
+  var boxes = new_boxes()
+  _ = boxes.enter("slow", 1, "abcabcabcabc")
+  _ = boxes.enter("quick", 1, "a")
+  expect boxes.finish() == ["quick 1", "slow 1"]
+}
+
+test "a box that's retyped at every turn doesn't take another's turns" {
+  var boxes = new_boxes()
+  _ = boxes.enter("calm", 1, "a")  // This takes three steps.
+  for turn in 1..=5 {
+    _ = boxes.enter("busy", turn, "abcabcabc")
+    expect boxes.take_turn()?.request.box == if turn == 5 { some("calm") } else { none }
+  }
+}
+
+test "when there are too many boxes, the open ones still work, and closing one makes room" {
+  var boxes = new_boxes()
+  for i in 0..max_boxes { expect boxes.enter("box-{i}", 1, "") is none }
+  expect boxes.enter("late", 1, "") == :too_many_boxes
+  expect boxes.enter("box-0", 2, "") is none
+  boxes.close("box-1")
+  expect boxes.enter("late", 1, "") is none
+  expect boxes.finish().size == max_boxes
+}
+
+type Name = left | middle | right
+type Event = ask(Name, u8, List<Letter>) | garble(Name, u8) | close(Name) | turns(u8)
+
+// The model: each open box's highest number, and the text that it's still owed an answer for.
+data Ledger { newest: Map<Text, Int> = Map(), owed: Map<Text, List<Char>> = Map() }
+
+fn Ledger.check_ask(edit self, edit boxes: Boxes, box: Str, number: Int, text: List<Char>?) {
+  typed: Typed = if text is some(letters) { :letters(letters) } else { :unreadable(:bad_text) }
+  refusal = boxes.ask(Request { box, number }, typed)
+  if number <= (@newest.get(box) else -1) {
+    expect refusal == :stale
+    return
+  }
+
+  @newest[box] = number
+  @owed.swap_remove(box)
+  if text is some(letters) { @owed[box] = letters }
+  expect refusal == if text is none { some(Refusal.bad_text) } else { none }
+}
+
+fn Ledger.check_turn(edit self, edit boxes: Boxes) {
+  answer = boxes.take_turn() else return
+  expect @newest.get(answer.request.box) == Int(answer.request.number)
+  expect @owed.swap_remove(answer.request.box) == answer.typed
+  found = answer.matches.map(one => (Int(one.mistakes), Int(one.rank)))
+  expect found == model.best(keys, answer.typed)
+}
+
+test "however boxes interleave, just each one's newest request is answered, once" (
+  events: List<Event>,
+) {
+  var boxes = new_boxes(), ledger = Ledger {}
+  for event in events {
+    match event {
+      :ask(box, number, word) => ledger.check_ask(edit boxes, box.name, number, model.spelled(word))
+      :garble(box, number) => ledger.check_ask(edit boxes, box.name, number, none)
+      :close(box) => {
+        boxes.close(box.name)
+        ledger.newest.swap_remove(box.name)
+        ledger.owed.swap_remove(box.name)
+      }
+      :turns(count) => for _ in 0..count { ledger.check_turn(edit boxes) }
+    }
+  }
+
+  while boxes.has_work() { ledger.check_turn(edit boxes) }
+  expect ledger.owed.is_empty()
+}
