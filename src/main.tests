@@ -1,4 +1,5 @@
 // These tests run the real main on a simulated network and clock.
+import tasks
 import server/scenarios { checkpoint, send_sigterm, write_bytes }
 
 with scenarios
@@ -44,6 +45,45 @@ test "marks count letters, and not bytes" {
   })
 }
 
+test "of a burst of keystrokes, just each box's last is searched for" {
+  with_server(() => {
+    burst = [
+      `ask one 1 "x"`,
+      `ask two 1 "q"`,
+      `ask one 2 "xy"`,
+      `ask gone 1 "z"`,
+      `ask one 3 "xyz"`,
+      "close gone",
+    ]
+    expect send("a", burst) == ["suggest two 1 []", "suggest one 3 []"]
+  })
+}
+
+test "front ends that use the same box name at once each get their own answers" {
+  with_server(() => {
+    replies = simulate(only: [], () => tasks.map_index(3, i => send("front-{i}", [
+      "ask box {i} \"{"x".repeat(100)}\"",
+    ])))
+    expect replies == [["suggest box 0 []"], ["suggest box 1 []"], ["suggest box 2 []"]]
+  })
+}
+
+test "half a line doesn't hold up a long search" {
+  with_server(() => {
+    reply = write_bytes("a", "ask one 1 \"{"x".repeat(256)}\"\nask two 1 \"", 1s)
+    expect reply.bytes() == "suggest one 1 []\n"
+    expect send("a", [`x"`]) == ["suggest two 1 []"]
+  })
+}
+
+test "a front end may be silent for hours" {
+  with_server(() => {
+    expect send("a", [`ask box 5 "x"`]) == ["suggest box 5 []"]
+    scenarios.wait(3h, jumps: 10)
+    expect send("a", [`ask box 4 "x"`]) == ["refuse box 4 stale"]
+  })
+}
+
 test "an older request is refused until its box is closed, and only on its own connection" {
   with_server(() => {
     expect send("a", [`ask box 5 "x"`]) == ["suggest box 5 []"]
@@ -57,8 +97,8 @@ test "a bad text is refused, and a line that isn't a command closes the connecti
   with_server(() => {
     expect send("a", ["ask box 1 pa"]) == ["refuse box 1 bad_text"]
 
-    reply = write_bytes("a", "hello\nask box 2 \"x\"\n", 1s)
-    expect reply.bytes() == "error bad_command\n"
+    reply = write_bytes("a", "ask box 2 \"x\"\nhello\nask box 3 \"x\"\n", 1s)
+    expect reply.bytes() == "suggest box 2 []\nerror bad_command\n"
     expect reply.is_closed()
   })
 }

@@ -22,8 +22,14 @@ pub type Command = ask(Request, Typed) | close(BoxName)
 pub data Suggestion is Json { phrase: Text, mistakes: Int, marks: List<(Size, Size)> }
 
 // Returns none if the line isn't a command. Whatever is wrong after a request's number concerns
-// only that box, so such a line still is one.
+// only that box, so such a line still is one. Of a line that's too long, the start is enough.
 pub fn parse_command(line: [u8]) -> Command? {
+  if line.size <= max_line_size { return parse_words(line.strip_suffix("\r") else line) }
+  some(:ask(request, _)) = parse_words(line[..max_line_size]) else return none
+  :ask(request, :unreadable(:too_long))
+}
+
+fn parse_words(line: [u8]) -> Command? {
   (verb, arguments) = line.cut(' ')
   (name, rest) = (try arguments).cut(' ')
   box = try BoxName.of(try name.utf8())

@@ -1,45 +1,82 @@
-// Handles one front end's connection.
+// Handles one front end's connection. It alternates between reading what has arrived and a short
+// spell of searching, so a newer keystroke is seen while the older one's search is still going.
 import net
-import server/listener
-import ./boxes { Boxes }
+import tasks
+import server/listener { Connection, EndReason }
 import ./catalog { Catalog }
-import ./protocol { Command, max_line_size }
+import ./session { NotACommand, Session }
 
-pub const options: listener.Options = listener.Options { shutdown_timeout: 4s }
+// A spell ends at whichever of these comes first.
+const spell_time = 1ms
+const spell_turns = 256
 
-pub fn handle_connection(edit connection: listener.Connection, catalog: Catalog) {
-  var boxes = Boxes.new(catalog.trie)
+// How much a front end may send while it isn't reading its replies, before it has to wait.
+const max_unread_input = 1 << 20
+
+// Nothing but input wakes a connection.
+const never_woken = tasks.Notify.new()
+
+pub const options: listener.Options = listener.Options {
+  idle_timeout: forever,  // All the users may be away. TCP keepalive drops a dead front end.
+  read_timeout: 60s,
+  shutdown_timeout: 4s,
+  memory_per_connection: 16 << 20,  // for the saved work of some hundreds of boxes
+  limits: tasks.Limits { cpu: :per_slice(10s), memory: 1 << 30 },
+}
+
+pub fn handle_connection(edit connection: Connection, catalog: Catalog) fails EndReason {
+  var session = Session.new(catalog)
+  is_understood = serve_requests(edit connection, edit session)
+
+  // No more requests will be read, but those that were are still owed their answers.
+  while not session.is_idle() { search_and_reply(edit connection, edit session) }
+  if not is_understood { connection.send("error bad_command\n") }
+}
+
+// Returns true at the end of the input or at a shutdown. Returns false after a line that isn't a
+// command, since the client may be speaking some other protocol.
+fn serve_requests(edit connection: Connection, edit session: Session) -> Bool fails EndReason {
+  var is_open = true
   loop {
-    connection.mark_idle()
-    line = connection.read_line(max_line_size)
+    // Sending reads input too, so look at the buffer however the last wait ended.
+    used = session.receive(connection.buffered()) catch NotACommand(_) { return false }
+    connection.skip(used)
+    if not is_open or listener.is_draining() { return true }
 
-    // A bad line closes the connection, since the client may be speaking some other protocol.
-    command = protocol.parse_command(line) else return connection.send("error bad_command\n")
-    var output = ""
-    run_command(edit boxes, command, edit output)
-    while boxes.has_work() { take_turn(edit boxes, catalog, edit output) }
-    connection.send(output)
-  }
-}
-
-fn run_command(edit boxes: Boxes, take command: Command, edit output: Text) {
-  match take command {
-    :ask(request, typed) => {
-      if boxes.ask(request, typed) is some(refusal) {
-        output.add(protocol.refuse_line(request, refusal))
-      }
+    if session.is_idle() {
+      connection.mark_idle()
+      is_open = read_more(edit connection, forever)
+    } else {
+      search_and_reply(edit connection, edit session)
+      is_open = read_more(edit connection, 0s)
     }
-    :close(name) => boxes.close(name)
   }
 }
 
-fn take_turn(edit boxes: Boxes, catalog: Catalog, edit output: Text) {
-  answer = boxes.take_turn() else return
-  suggestions = answer.matches.map(found => catalog.suggestion(answer.typed, found))
-  output.add(protocol.suggest_line(answer.request, suggestions))
+// Returns false if the front end has closed its side.
+fn read_more(edit connection: Connection, patience: Duration) -> Bool fails EndReason {
+  _ = connection.wait_for_more_input_or(never_woken, patience, () => false) catch :closed {
+    return false
+  }
+
+  true
 }
 
-pub fn send_goodbye(socket: net.Conn, reason: listener.EndReason) {
+fn search_and_reply(edit connection: Connection, edit session: Session) fails EndReason {
+  deadline = Clock.monotonic() + spell_time
+  for _ in 0..spell_turns {
+    session.take_turn()
+    if not session.has_work() or Clock.monotonic() >= deadline { break }
+  }
+
+  output = session.take_output()
+  if not output.is_empty() { connection.send_while_reading(output, max_unread_input) }
+
+  // This lets the other connections run.
+  if not tasks.yield_now() { fail EndReason.aborted }
+}
+
+pub fn send_goodbye(socket: net.Conn, reason: EndReason) {
   match reason {
     :full => _ = Net.write(socket, "error full\n")
     :draining | :idle | :too_long | :stopped(_) | :closed | :aborted => {}

@@ -1,0 +1,55 @@
+// Turns one connection's input into its output. Nothing here waits.
+import ./boxes { Boxes }
+import ./catalog { Catalog }
+import ./protocol { Command, max_line_size }
+
+pub type Session {
+  catalog: read Catalog,
+  boxes: Boxes,
+  output: Text = "",
+  is_skipping: Bool = false,  // whether the input is partway through a line that was too long
+}
+
+pub data NotACommand {}
+
+pub fn Session.new(catalog: Catalog) -> Session {
+  Session { catalog, boxes: Boxes.new(catalog.trie) }
+}
+
+// Carries out each whole line, and returns how many bytes it used. A line that's too long is dealt
+// with as soon as that's known, so the bytes that are left over are never more than a line.
+pub fn Session.receive(edit self, input: [u8]) -> Size fails NotACommand {
+  var rest = input
+  loop {
+    (line, after) = rest.cut('\n')
+    if after is none and line.size <= max_line_size and not @is_skipping {
+      return input.size - rest.size
+    }
+
+    if not @is_skipping { @run(protocol.parse_command(line) else fail NotACommand {}) }
+    @is_skipping = after is none
+    rest = after else return input.size
+  }
+}
+
+fn Session.run(edit self, take command: Command) {
+  match take command {
+    :ask(request, typed) => {
+      refusal = @boxes.ask(request, typed) else return
+      @output.add(protocol.refuse_line(request, refusal))
+    }
+    :close(name) => @boxes.close(name)
+  }
+}
+
+pub fn Session.has_work(self) -> Bool { @boxes.has_work() }
+
+pub fn Session.is_idle(self) -> Bool { not @has_work() and @output.is_empty() }
+
+pub fn Session.take_turn(edit self) {
+  answer = @boxes.take_turn() else return
+  suggestions = answer.matches.map(found => @catalog.suggestion(answer.typed, found))
+  @output.add(protocol.suggest_line(answer.request, suggestions))
+}
+
+pub fn Session.take_output(edit self) -> Text { replace(edit @output, "") }

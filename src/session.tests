@@ -1,0 +1,28 @@
+// Feeds `input` to a session in pieces, as a connection would, and then finishes the searches.
+fn replies(input: [u8], piece_size: Size) -> List<Text> {
+  catalog = Catalog.new(["pear"])
+  var session = Session.new(catalog), buffer = List<u8>()
+  for piece in input.chunks(piece_size) {
+    buffer.extend(piece)
+    buffer.remove_range(0, session.receive(buffer))
+    expect buffer.size <= max_line_size
+  }
+
+  while session.has_work() { session.take_turn() }
+  session.take_output().lines().map(line => copy line)
+}
+
+test "lines may be split anywhere and end in CR LF, and an unfinished one waits" {
+  input = "ask a 1 \"x\"\r\nask b 1 \"é\"\nask c 1 \"x\"\nclose c\r\nask a 2 \"x\""
+  expect replies(input, each(1..60)) == ["suggest a 1 []", "suggest b 1 []"]
+}
+
+test "a huge paste is refused for its own box, and the next line is read" {
+  paste = "x".repeat(each(max_line_size - 10, max_line_size - 9, 20_000))
+  input = "ask a 1 \"x\"\nask a 2 \"{paste}\"\nask b 1 \"x\"\n"
+  expect replies(input, each(1, 1000, 100_000)) == ["refuse a 2 too_long", "suggest b 1 []"]
+}
+
+test "a long line that isn't a request is an error" {
+  expect replies(each("", "close ") + "x".repeat(5000), 1000) fails NotACommand {}
+}
