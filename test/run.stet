@@ -1,0 +1,139 @@
+// Tries the built server for what a simulation can't show: real sizes, and work that takes time.
+//
+// This starts in an empty folder, with the program's path in PROGRAM and a free port in PORT.
+import exec
+import io
+import json
+import net
+import random
+import settings
+import streams
+
+const max_boxes = 2000
+
+unique type FrontEnd { socket: net.Conn, lines: streams.LineReader }
+
+data Reply { box: Text, number: Int, suggestions: Text }
+
+fn connect(port: net.Port) -> FrontEnd {
+  FrontEnd { socket: net.connect("127.0.0.1", port), lines: streams.LineReader.new(1 << 20) }
+}
+
+fn ask(box: Str, number: Int, text: Str) -> Text { "ask {box} {number} {json.quote(text)}\n" }
+
+// Returns none once the server has closed the connection.
+fn FrontEnd.next(edit self) -> Reply? {
+  if not @socket.next_line(edit @lines) { return none }
+  line = @lines.line().utf8_lossy()
+  (head, rest) = line.cut('[')
+  ["suggest", box, digits] = head.words().list() else panic("not a suggestion: {line}")
+  Reply { box, number: digits.to_int() else panic("no number"), suggestions: rest else "" }
+}
+
+fn FrontEnd.reply(edit self) -> Reply { @next() else panic("the connection closed early") }
+
+// Runs `check` against a server for these phrases, which then has to stop cleanly.
+fn with_server<E>(phrases: [Text], check: fn(net.Port) fails E) {
+  program = Env.get("PROGRAM") else panic("PROGRAM isn't set")
+  port = settings.port("PORT") else panic("PORT isn't set")
+  var file = "", rng = random.new(1)
+  for phrase in phrases { file.add("{1_000_000 / rng.between(1, 100_000)} {phrase}\n") }
+  io.save("phrases.txt", file)
+
+  command = exec.any_program(program, ["--listen", "127.0.0.1:{port}", "--phrases", "phrases.txt"])
+  :started(server) = exec.start(command, exec.Start { output: :pipe, error: :inherit })
+    else panic("the server didn't start")
+  if Exec.stream(server, :output)?.next() is none { panic("the server didn't start") }
+  check(port)
+  if exec.stop(server, :term, 10s) is not :exited(0) { panic("the server didn't stop cleanly") }
+}
+
+fn random_phrases(count: Size, size: Size, first_letter: Char, alphabet_size: Int) -> List<Text> {
+  var rng = random.new(2), phrases = List<Text>()
+  for _ in 0..count {
+    var phrase = ""
+    for _ in 0..size {
+      phrase.push_char(
+        Char.of(u32(Int(first_letter) + rng.below(alphabet_size))) else panic("not a letter")
+      )
+    }
+
+    phrases.push(phrase)
+  }
+
+  phrases
+}
+
+// Every box types its phrase with the first two letters swapped, and nobody waits for a reply.
+fn check_typing(port: net.Port, phrases: [Text]) {
+  texts = phrases.map(phrase => "{phrase[1..2]}{phrase[..1]}{phrase[2..]}")
+  size = texts[0].size
+  var front = connect(port)
+  for number in 1..=size {
+    for i, text in texts { front.socket.add(ask("{i}", number, text[..number])) }
+  }
+
+  // Closing the sending side doesn't cancel the last keystrokes.
+  Net.shutdown(front.socket)
+  var latest = Map<Text, Reply>()
+  while front.next() is some(reply) {
+    if reply.number <= (latest.get(reply.box)?.number else 0) { panic("an older reply came later") }
+    latest[reply.box] = reply
+  }
+
+  var fresh = connect(port)
+  for i, text in texts {
+    last = latest.get("{i}") else panic("a box got no reply")
+    fresh.socket.add(ask("{i}", size, text))
+    if last != fresh.reply() { panic("the last reply isn't that of a fresh search") }
+    if not last.suggestions.contains(phrases[i]) { panic("the phrase wasn't suggested") }
+  }
+}
+
+// The longest line of a reply is five of the longest phrases. This asks for megabytes of them
+// before it reads any.
+fn check_largest(port: net.Port, longest: Str) {
+  var front = connect(port), answered = 0
+  for number in 1..=2 {
+    for i in 0..max_boxes {
+      front.socket.add(ask("{i}", number, longest[..longest.size - 2 + number]))
+    }
+  }
+
+  while answered < max_boxes {
+    reply = front.reply()
+    if reply.suggestions.count("phrase") != 5 { panic("the longest phrases weren't suggested") }
+    if reply.number == 2 { answered += 1 }
+  }
+}
+
+// With thousands of different letters, these searches would take many seconds together.
+fn check_replacing(port: net.Port, slow_text: Str) {
+  var front = connect(port), burst = ""
+  for i in 0..max_boxes - 1 { burst.add(ask("{i}", 1, slow_text)) }
+  front.socket.add(burst + ask("quick", 1, ""))
+  if front.reply().box != "quick" { panic("a quick search waited for a slow one") }
+
+  var other = connect(port)
+  other.socket.add(ask("0", 7, ""))
+  if other.reply().number != 7 { panic("another front end got the wrong reply") }
+
+  // All but one are now replaced partway through.
+  for i in 1..max_boxes - 1 { front.socket.add(ask("{i}", 2, "x")) }
+  for _ in 0..max_boxes - 1 {
+    reply = front.reply()
+    if reply.number != (if reply.box == "0" { 1 } else { 2 }) { panic("a replaced search went on") }
+  }
+}
+
+fn main() {
+  stem = "z".repeat(255)
+  ordinary = random_phrases(1_000_000, 12, 'a', 26)
+  with_server(ordinary + ["a", "b", "c", "d", "e"].map(last => stem + last), port => {
+    check_typing(port, ordinary[..max_boxes])
+    check_largest(port, stem + "z")
+  })
+
+  wide = random_phrases(500_000, 6, '一', 5000)
+  with_server(wide, port => check_replacing(port, wide[0] + "x".repeat(20)))
+}
