@@ -4,6 +4,9 @@ import ./letters { max_letters }
 // A position in the list of phrases. The most popular has rank 0.
 pub type Rank = u32
 
+// This is worse than any phrase's rank, so it loses every comparison.
+pub const no_phrase: Rank = u32.max_value()
+
 pub table Problem | message: Literal {
   not_utf8        | "it isn't UTF-8"
   no_count        | "it doesn't begin with a count from 0 to 2^63 - 1"

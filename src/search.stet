@@ -3,8 +3,8 @@
 // It takes the exact matches first, then those with one mistake, and so on. It stops as soon as it
 // has enough, so it never looks for corrections that wouldn't be shown.
 import ./alignments { Alignments, Mistakes, Spot }
-import ./phrases { Rank }
-import ./trie { Trie, no_phrase }
+import ./phrases { Rank, no_phrase }
+import ./trie { Trie }
 
 pub const max_matches = 5
 
