@@ -3,107 +3,141 @@
 // This is the usual table for edit distance, filled in for all the phrases at once. It has a row
 // for each number of mistakes, and a column for each prefix of the text. A cell lists the spots
 // that its prefix leads to with at most that many mistakes. Cells are only filled in on demand.
-import ./trie { Node, Trie, root }
+import ./phrases { Rank }
+import ./spelling { aligns }
+import ./spots { Spot, at_root, distinct, followed, reaches, skipping_one }
+import ./trie { Trie }
 
 pub const max_mistakes = 2
 
 pub type Mistakes = Int where 0 <= it <= max_mistakes
 
-// A node's prefix followed by any `skipped` letters. A wrong or missing letter could be anything,
-// so counting it keeps a cell far smaller than listing every node that it might lead to.
-pub data Spot { node: Node, skipped: u8 }
-
 type Row = List<List<Spot>>
+
+// Whether these are just the spots that `typed` leads to with at most that many mistakes.
+pub spec fn is_cell(trie: Trie, spots: [Spot], typed: [Char], mistakes: Int) -> Bool {
+  every rank: Rank, size: Int {
+    reaches(trie, spots, rank, size)
+      == (rank < trie.keys.size and aligns(typed, trie.keys[rank], size, mistakes))
+  }
+}
+
+spec fn is_row(trie: Trie, row: [List<Spot>], typed: [Char], mistakes: Int) -> Bool {
+  row.size <= typed.size + 1
+    and every i in 0..row.size { is_cell(trie, row[i], typed[..i], mistakes) }
+}
 
 pub type Alignments {
   pub readonly trie: Frozen<Trie>,
   pub readonly typed: List<Char>,
-  rows: List<Row>,  // No row is longer than the one before it.
+  rows: List<Row>,
 }
+  // No cell is ever out of date, whatever was typed before.
+  claim @rows.size == max_mistakes + 1
+    and every mistakes, row in @rows { is_row(@trie, row, @typed, mistakes) }
 
 pub fn Alignments.new(take trie: Frozen<Trie>, take typed: List<Char>) -> Alignments {
+  claim identical(result.trie, old trie) and result.typed == old typed
+
   Alignments { trie, typed, rows: List.filled(max_mistakes + 1, Row()) }
 }
 
 // Changes the text. A cell depends only on its own prefix, so those that both texts share are kept.
 pub fn Alignments.retype(edit self, take typed: List<Char>) {
+  claim identical(@trie, old @trie) and @typed == old typed
+
   shared = shared_prefix_size(@typed, typed)
+  prove every i in 0..=shared { @typed[..i] == typed[..i] }
   for edit row in @rows { row.truncate(shared + 1) }
   @typed = typed
 }
 
 fn shared_prefix_size(a: [Char], b: [Char]) -> Size {
+  claim result <= a.size and result <= b.size and a[..result] == b[..result]
+
   var size: Size = 0
   while size < a.size and size < b.size and a[size] == b[size] { size += 1 }
   size
 }
 
-pub fn Alignments.is_complete(self, mistakes: Mistakes) -> Bool {
-  @rows[mistakes].size > @typed.size
+// The number of cells that a row has yet to get.
+pub fn Alignments.missing_cells(self, mistakes: Mistakes) -> Int {
+  claim 0 <= result <= @typed.size + 1
+
+  @typed.size + 1 - @rows[mistakes].size
 }
 
 // Returns the spots that the whole text leads to.
 pub fn Alignments.spots(self, mistakes: Mistakes) -> [Spot] {
-  require @is_complete(mistakes)
+  require @missing_cells(mistakes) == 0
+  claim is_cell(@trie, result, @typed, mistakes)
 
   @rows[mistakes][@typed.size]
 }
 
 // Fills in one more cell of a row.
 pub fn Alignments.extend(edit self, mistakes: Mistakes) {
-  require not @is_complete(mistakes), mistakes == 0 or @is_complete(mistakes - 1)
-
-  prefix = @typed[..@rows[mistakes].size]
-  var spots = without_new_mistake(@trie, prefix, @rows[mistakes])
-  if mistakes > 0 {
-    spots.append(with_new_mistake(@trie, prefix, @rows[mistakes - 1]))
+  require @missing_cells(mistakes) > 0, mistakes == 0 or @missing_cells(mistakes - 1) == 0
+  claim identical(@trie, old @trie) and @typed == old @typed
+  claim every row: Mistakes {
+    @missing_cells(row) == (old self).missing_cells(row) - Int(row == mistakes)
   }
 
-  // Different mistakes can lead to the same spot, and repeats would multiply from cell to cell.
-  spots.sort_by_int(spot => Int(spot.node) * 256 + spot.skipped)
-  spots.dedup()
-  @rows[mistakes].push(spots)
+  at = @rows[mistakes].size
+  prefix = @typed[..at]
+  prove every i in 0..=at { prefix[..i] == @typed[..i] }
+  above: [List<Spot>] = if mistakes == 0 { [] } else { @rows[mistakes - 1][..at + 1] }
+  @rows[mistakes].push(cell(@trie, prefix, mistakes, @rows[mistakes], above))
 }
 
-// Where `prefix` leads if it ends correctly.
-fn without_new_mistake(trie: Trie, prefix: [Char], row: [List<Spot>]) -> List<Spot> {
-  last = prefix.last() else return [Spot { node: root, skipped: 0 }]
-  followed(trie, row[prefix.size - 1], last)
-}
+// Works out the cell for `prefix`, from those before it in its row and those in the row above.
+fn cell(
+  trie: Trie,
+  prefix: [Char],
+  mistakes: Mistakes,
+  row: [List<Spot>],
+  above: [List<Spot>],
+) -> List<Spot> {
+  proved require row.size == prefix.size and is_row(trie, row, prefix, mistakes)
+  proved require mistakes == 0
+    or (above.size == prefix.size + 1 and is_row(trie, above, prefix, mistakes - 1))
+  claim is_cell(trie, result, prefix, mistakes)
 
-// Where `prefix` leads if it ends with a mistake. `above` is the row with one mistake fewer.
-fn with_new_mistake(trie: Trie, prefix: [Char], above: [List<Spot>]) -> List<Spot> {
-  size = prefix.size
-  missing = skipping_one(above[size])
-  if size == 0 { return missing }
+  at = prefix.size
+  right = if at == 0 { at_root(trie) } else { followed(trie, row[at - 1], prefix[at - 1]) }
+  prove at == 0 or is_cell(trie, row[at - 1], prefix[..at - 1], mistakes)
+  if mistakes == 0 { return right }
 
-  wrong = skipping_one(above[size - 1])
-  extra = above[size - 1]
-  if size == 1 { return missing + wrong + extra }
-
-  swapped = followed(trie, followed(trie, above[size - 2], prefix[size - 1]), prefix[size - 2])
-  missing + wrong + extra + swapped
-}
-
-fn skipping_one(spots: [Spot]) -> List<Spot> {
-  spots.map(spot => Spot { node: spot.node, skipped: spot.skipped + 1 })
-}
-
-// Where these spots lead if their next letter is `letter`.
-fn followed(trie: Trie, spots: [Spot], letter: Char) -> List<Spot> {
-  var found = List<Spot>()
-  for spot in spots { follow(trie, spot, letter, edit found) }
-  found
-}
-
-fn follow(trie: Trie, spot: Spot, letter: Char, edit found: List<Spot>) {
-  if spot.skipped == 0 {
-    if trie.child(spot.node, letter) is some(node) { found.push(Spot { node, skipped: 0 }) }
-    return
+  missing = skipping_one(above[at])
+  wrong = if at == 0 { List<Spot>() } else { skipping_one(above[at - 1]) }
+  extra: [Spot] = if at == 0 { [] } else { above[at - 1] }
+  swapped = if at <= 1 {
+    List<Spot>()
+  } else {
+    followed(trie, followed(trie, above[at - 2], prefix[at - 1]), prefix[at - 2])
   }
 
-  (start, end) = trie.children(spot.node)
-  for node in start..end {
-    follow(trie, Spot { node, skipped: spot.skipped - 1 }, letter, edit found)
+  prove is_cell(trie, above[at], prefix, mistakes - 1)
+  prove at == 0 or is_cell(trie, above[at - 1], prefix[..at - 1], mistakes - 1)
+  prove at <= 1 or is_cell(trie, above[at - 2], prefix[..at - 2], mistakes - 1)
+  prove every rank: Rank, size: Int {
+    reaches(trie, missing, rank, size) == reaches(trie, above[at], rank, size - 1)
   }
+
+  prove every rank: Rank, size: Int {
+    reaches(trie, wrong, rank, size) == reaches(trie, extra, rank, size - 1)
+  }
+
+  spec all = right + missing + wrong + extra + swapped
+  prove every rank: Rank, size: Int {
+    reaches(trie, all, rank, size)
+      == (reaches(trie, right, rank, size)
+        or reaches(trie, missing, rank, size)
+        or reaches(trie, wrong, rank, size)
+        or reaches(trie, extra, rank, size)
+        or reaches(trie, swapped, rank, size))
+  }
+
+  prove is_cell(trie, all, prefix, mistakes)
+  distinct(right + missing + wrong + extra + swapped)
 }

@@ -2,8 +2,9 @@
 //
 // It takes the exact matches first, then those with one mistake, and so on. It stops as soon as it
 // has enough, so it never looks for corrections that wouldn't be shown.
-import ./alignments { Alignments, Mistakes, Spot }
+import ./alignments { Alignments, Mistakes }
 import ./phrases { Rank, no_phrase }
+import ./spots { Spot }
 import ./trie { Trie }
 
 pub const max_matches = 5
@@ -43,7 +44,7 @@ pub fn Search.is_done(self) -> Bool {
 pub fn Search.step(edit self) {
   require not @is_done()
 
-  if not @alignments.is_complete(@mistakes) { return @alignments.extend(@mistakes) }
+  if @alignments.missing_cells(@mistakes) > 0 { return @alignments.extend(@mistakes) }
   add_matches(edit @matches, @alignments.trie, @alignments.spots(@mistakes), @mistakes)
   @mistakes += 1
 }

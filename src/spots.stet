@@ -1,0 +1,85 @@
+// The places in the trie that a search has got to, and how they move on.
+import ./phrases { Rank }
+import ./trie { Node, Trie, root }
+
+// A node's prefix followed by any `skipped` letters. A wrong or missing letter could be anything,
+// so counting it keeps a cell far smaller than listing every node that it might lead to.
+pub data Spot { node: Node, skipped: u8 }
+
+// Whether one of the spots is the first `size` letters of that phrase.
+pub spec fn reaches(trie: Trie, spots: [Spot], rank: Rank, size: Int) -> Bool {
+  any spot in spots {
+    trie.holds(spot.node, rank) and trie.depth(spot.node) + spot.skipped == size
+  }
+}
+
+pub fn at_root(trie: Trie) -> List<Spot> {
+  claim every rank: Rank, size: Int {
+    reaches(trie, result, rank, size) == (rank < trie.keys.size and size == 0)
+  }
+
+  [Spot { node: root, skipped: 0 }]
+}
+
+// Different mistakes can lead to the same spot, and repeats would multiply from cell to cell.
+pub fn distinct(take spots: List<Spot>) -> List<Spot> {
+  claim every spot: Spot { result.has(spot) == (old spots).has(spot) }
+
+  spots.sort_by_int(spot => Int(spot.node) * 256 + spot.skipped)
+  spots.dedup()
+  spots
+}
+
+pub fn skipping_one(spots: [Spot]) -> List<Spot> {
+  spots.map(spot => Spot { node: spot.node, skipped: spot.skipped + 1 })
+}
+
+// Whether one of the spots, and then `letter`, is the first `size` letters of that phrase.
+pub spec fn leads_on(trie: Trie, spots: [Spot], letter: Char, rank: Rank, size: Int) -> Bool {
+  rank < trie.keys.size
+    and trie.keys[rank].get(size - 1) == letter
+    and reaches(trie, spots, rank, size - 1)
+}
+
+// Where these spots lead if their next letter is `letter`.
+pub fn followed(trie: Trie, spots: [Spot], letter: Char) -> List<Spot> {
+  claim every rank: Rank, size: Int {
+    reaches(trie, result, rank, size) == leads_on(trie, spots, letter, rank, size)
+  }
+
+  var found = List<Spot>()
+  for at, spot in spots {
+    invariant every rank: Rank, size: Int {
+      reaches(trie, found, rank, size) == leads_on(trie, spots[..at], letter, rank, size)
+    }
+
+    follow(trie, spot, letter, edit found)
+  }
+
+  found
+}
+
+fn follow(trie: Trie, spot: Spot, letter: Char, edit found: List<Spot>) {
+  decreases spot.skipped
+  claim every rank: Rank, size: Int {
+    reaches(trie, found, rank, size)
+      == (reaches(trie, old found, rank, size) or leads_on(trie, [spot], letter, rank, size))
+  }
+
+  if spot.skipped == 0 {
+    if trie.child(spot.node, letter) is some(node) { found.push(Spot { node, skipped: 0 }) }
+    return
+  }
+
+  (start, end) = trie.children(spot.node)
+  for node in start..end {
+    invariant every rank: Rank, size: Int {
+      reaches(trie, found, rank, size)
+        == (reaches(trie, old found, rank, size)
+          or (leads_on(trie, [spot], letter, rank, size)
+            and any earlier in start..node { trie.holds(earlier, rank) }))
+    }
+
+    follow(trie, Spot { node, skipped: spot.skipped - 1 }, letter, edit found)
+  }
+}
