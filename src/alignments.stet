@@ -3,8 +3,8 @@
 // This is the usual table for edit distance, filled in for all the phrases at once. It has a row
 // for each number of mistakes, and a column for each prefix of the text. A cell lists the spots
 // that its prefix leads to with at most that many mistakes. Cells are only filled in on demand.
-import ./phrases { Rank }
-import ./spelling { aligns }
+import ./phrases { Rank, no_phrase }
+import ./spelling { aligns, is_within }
 import ./spots { Spot, at_root, distinct, followed, reaches, skipping_one }
 import ./trie { Trie }
 
@@ -15,9 +15,9 @@ pub type Mistakes = Int where 0 <= it <= max_mistakes
 type Row = List<List<Spot>>
 
 // Whether these are just the spots that `typed` leads to with at most that many mistakes.
-pub spec fn is_cell(trie: Trie, spots: [Spot], typed: [Char], mistakes: Int) -> Bool {
+spec fn is_cell(trie: Trie, cell_spots: [Spot], typed: [Char], mistakes: Int) -> Bool {
   every rank: Rank, size: Int {
-    reaches(trie, spots, rank, size)
+    reaches(trie, cell_spots, rank, size)
       == (rank < trie.keys.size and aligns(typed, trie.keys[rank], size, mistakes))
   }
 }
@@ -67,12 +67,21 @@ pub fn Alignments.missing_cells(self, mistakes: Mistakes) -> Int {
   @typed.size + 1 - @rows[mistakes].size
 }
 
-// Returns the spots that the whole text leads to.
-pub fn Alignments.spots(self, mistakes: Mistakes) -> [Spot] {
+// Returns the best rank, from `from` on, of a phrase that's within that many mistakes of the text,
+// or else `no_phrase`.
+pub fn Alignments.best_from(self, mistakes: Mistakes, from: Rank) -> Rank {
   require @missing_cells(mistakes) == 0
-  claim is_cell(@trie, result, @typed, mistakes)
+  claim result == no_phrase
+    or (from <= result < @trie.keys.size and is_within(@typed, @trie.keys[result], mistakes))
+  claim every rank: Rank {
+    if from <= rank < @trie.keys.size and is_within(@typed, @trie.keys[rank], mistakes) {
+      result <= rank
+    }
+  }
 
-  @rows[mistakes][@typed.size]
+  last_cell = @rows[mistakes][@typed.size]
+  prove is_cell(@trie, last_cell, @typed, mistakes)
+  spots.best_from(@trie, last_cell, from)
 }
 
 // Fills in one more cell of a row.

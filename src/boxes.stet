@@ -1,7 +1,8 @@
 // The search boxes of one connection. Each has at most one request, its newest, and those that
 // await an answer take turns at one step of their search each.
 import ./protocol { BoxName, Refusal, Request, RequestNumber, Typed }
-import ./search { Match, Search }
+import ./ranking { Match }
+import ./search { Search }
 import ./trie { Trie }
 
 pub const max_boxes = 2000
@@ -72,6 +73,6 @@ pub fn Boxes.take_turn(edit self) -> Answer? {
   Answer {
     request: Request { box: name, number: box.newest },
     typed: box.search.typed(),
-    matches: box.search.matches,
+    matches: box.search.matches(),
   }
 }

@@ -2,7 +2,7 @@
 import ./letters
 import ./marks
 import ./protocol { Suggestion }
-import ./search { Match }
+import ./ranking { Match }
 import ./trie { Trie }
 
 pub type Catalog { phrases: List<Text>, pub readonly trie: Frozen<Trie> }

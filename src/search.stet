@@ -4,15 +4,10 @@
 // has enough, so it never looks for corrections that wouldn't be shown.
 import ./alignments { Alignments, Mistakes }
 import ./phrases { Rank, no_phrase }
-import ./spots { Spot }
+import ./ranking { Match, allowance, is_best, is_best_before, is_match, max_matches }
 import ./trie { Trie }
 
-pub const max_matches = 5
-
-pub data Match { rank: Rank, mistakes: Mistakes }
-
-// A short text gets fewer, or it would match nearly everything.
-pub table allowed_mistakes(typed_letters: Size) -> Mistakes {
+table allowed_mistakes(typed_letters: Size) -> Mistakes {
   0..=2 => 0
   3..=5 => 1
   else  => 2
@@ -21,48 +16,86 @@ pub table allowed_mistakes(typed_letters: Size) -> Mistakes {
 pub type Search {
   alignments: Alignments,
   mistakes: Size = 0,  // The phrases with fewer mistakes than this have been taken already.
-  pub readonly matches: List<Match> = [],
+  taken: List<Match> = [],
 }
+  claim @mistakes <= allowance(@alignments.typed) + 1
+  claim is_best_before(@alignments.trie.keys, @alignments.typed, @taken, @mistakes, 0)
 
 pub fn Search.new(take trie: Frozen<Trie>, take typed: List<Char>) -> Search {
+  claim result.keys() == (old trie).keys and result.typed() == old typed
+
   Search { alignments: Alignments.new(trie, typed) }
 }
 
 // Drops the search for the old text, finished or not, and keeps the work that the new one can use.
 pub fn Search.retype(edit self, take typed: List<Char>) {
+  claim @keys() == (old self).keys() and @typed() == old typed and not @is_done()
+
   @alignments.retype(typed)
   @mistakes = 0
-  @matches.clear()
+  @taken.clear()
 }
+
+pub spec fn Search.keys(self) -> [List<Char>] { @alignments.trie.keys }
 
 pub fn Search.typed(self) -> [Char] { @alignments.typed }
 
 pub fn Search.is_done(self) -> Bool {
-  @matches.size == max_matches or @mistakes > allowed_mistakes(@typed().size)
+  @taken.size == max_matches or @mistakes > allowed_mistakes(@typed().size)
+}
+
+pub fn Search.matches(self) -> [Match] {
+  require @is_done()
+  claim is_best(@keys(), @typed(), result)
+
+  @taken
+}
+
+// The most steps that the search may yet take: one for each missing cell, and one to rank each row.
+pub spec fn Search.steps_left(self) -> Int {
+  claim 0 <= result <= 3 * (@typed().size + 2)
+
+  @steps_left_in(0) + @steps_left_in(1) + @steps_left_in(2)
+}
+
+spec fn Search.steps_left_in(self, row: Mistakes) -> Int {
+  if row < @mistakes { 0 } else { @alignments.missing_cells(row) + 1 }
 }
 
 pub fn Search.step(edit self) {
   require not @is_done()
+  claim @keys() == (old self).keys() and @typed() == (old self).typed()
+  claim @steps_left() < (old self).steps_left()
 
   if @alignments.missing_cells(@mistakes) > 0 { return @alignments.extend(@mistakes) }
-  add_matches(edit @matches, @alignments.trie, @alignments.spots(@mistakes), @mistakes)
+  add_matches(edit @taken, @alignments, @mistakes)
   @mistakes += 1
 }
 
-// Adds the most popular of the phrases at `spots`, while there's room. Those that are there already
-// have fewer mistakes.
-fn add_matches(edit matches: List<Match>, trie: Trie, spots: [Spot], mistakes: Mistakes) {
+// Adds the most popular phrases that have that many mistakes, while there's room.
+fn add_matches(edit taken: List<Match>, alignments: Alignments, mistakes: Mistakes) {
+  spec keys = alignments.trie.keys
+  proved require is_best_before(keys, alignments.typed, taken, mistakes, 0)
+  claim is_best_before(keys, alignments.typed, taken, mistakes + 1, 0)
+
   var from: Rank = 0
-  while matches.size < max_matches {
-    rank = best_from(trie, spots, from)
+  while taken.size < max_matches {
+    invariant is_best_before(keys, alignments.typed, taken, mistakes, from)
+    decreases no_phrase - from
+
+    rank = alignments.best_from(mistakes, from)
     if rank == no_phrase { return }
-    if not matches.any(found => found.rank == rank) { matches.push(Match { rank, mistakes }) }
+
+    // A phrase that's been taken has fewer mistakes.
+    is_new = not taken.any(found => found.rank == rank)
+    prove every fewer: Mistakes {
+      if fewer < mistakes and is_match(keys, alignments.typed, Match { rank, mistakes: fewer }) {
+        not is_new
+      }
+    }
+
+    prove is_new == is_match(keys, alignments.typed, Match { rank, mistakes })
+    if is_new { taken.push(Match { rank, mistakes }) }
     from = rank + 1
   }
-}
-
-fn best_from(trie: Trie, spots: [Spot], from: Rank) -> Rank {
-  var best = no_phrase
-  for spot in spots { best = min(best, trie.best_from(spot.node, from)) }
-  best
 }

@@ -4,7 +4,7 @@ import ./model { Letter }
 // Runs the search to its end, and returns each match's mistakes and rank.
 fn Search.finish(edit self) -> List<(Int, Int)> {
   while not @is_done() { @step() }
-  @matches.map(found => (Int(found.mistakes), Int(found.rank)))
+  @matches().map(found => (Int(found.mistakes), Int(found.rank)))
 }
 
 fn fresh(trie: Frozen<Trie>, typed: [Char]) -> List<(Int, Int)> {

@@ -27,3 +27,23 @@ pub spec fn aligns(typed: [Char], key: [Char], size: Int, mistakes: Int) -> Bool
 pub spec fn is_within(typed: [Char], key: [Char], mistakes: Int) -> Bool {
   any size: Int { aligns(typed, key, size, mistakes) }
 }
+
+pub proof fn no_mistakes_is_a_prefix(typed: [Char], key: [Char]) {
+  require typed.size <= Int.max_value()
+  claim is_within(typed, key, 0) == typed.is_prefix_of(key)
+
+  prove every size: Int {
+    aligns(typed, key, size, 0) == (size == typed.size and typed.is_prefix_of(key))
+  } by {
+    aligns_exactly(typed, key, size)
+  }
+
+  aligns_exactly(typed, key, typed.size)
+}
+
+proof fn aligns_exactly(typed: [Char], key: [Char], size: Int) {
+  decreases typed.size
+  claim aligns(typed, key, size, 0) == (size == typed.size and typed.is_prefix_of(key))
+
+  if typed.size > 0 { aligns_exactly(typed[..typed.size - 1], key, size - 1) }
+}

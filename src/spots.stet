@@ -1,5 +1,5 @@
 // The places in the trie that a search has got to, and how they move on.
-import ./phrases { Rank }
+import ./phrases { Rank, no_phrase }
 import ./trie { Node, Trie, root }
 
 // A node's prefix followed by any `skipped` letters. A wrong or missing letter could be anything,
@@ -82,4 +82,30 @@ fn follow(trie: Trie, spot: Spot, letter: Char, edit found: List<Spot>) {
 
     follow(trie, Spot { node, skipped: spot.skipped - 1 }, letter, edit found)
   }
+}
+
+// Returns the best rank at any of the spots, from `from` on, or else `no_phrase`.
+pub fn best_from(trie: Trie, spots: [Spot], from: Rank) -> Rank {
+  claim result == no_phrase
+    or (result >= from and any size: Int { reaches(trie, spots, result, size) })
+  claim every rank: Rank, size: Int {
+    if rank >= from and reaches(trie, spots, rank, size) { result <= rank }
+  }
+
+  var best = no_phrase
+  for at, spot in spots {
+    invariant best == no_phrase
+      or (best >= from and any size: Int { reaches(trie, spots, best, size) })
+    invariant every earlier in spots[..at] {
+      every rank: Rank {
+        if rank >= from and trie.holds(earlier.node, rank) { best <= rank }
+      }
+    }
+
+    found = trie.best_from(spot.node, from)
+    prove found == no_phrase or reaches(trie, spots, found, trie.depth(spot.node) + spot.skipped)
+    best = min(best, found)
+  }
+
+  best
 }
