@@ -1,37 +1,101 @@
 // The search boxes of one connection. Each has at most one request, its newest, and those that
 // await an answer take turns at one step of their search each.
 import ./protocol { BoxName, Refusal, Request, RequestNumber, Typed }
-import ./ranking { Match }
+import ./ranking { Match, is_best }
 import ./search { Search }
 import ./trie { Trie }
 
 pub const max_boxes = 2000
 
-type SearchBox { newest: RequestNumber, is_waiting: Bool = false, search: Search }
+type SearchBox {
+  newest: RequestNumber,
+  is_waiting: Bool = false,
+  search: Search,
+  last_answered: ProofOnly<Int> = proof_only(-1),
+}
 
 pub type Boxes {
   trie: Frozen<Trie>,
-  open: Map<Text, SearchBox> = Map(),
+  open: Map<BoxName, SearchBox> = Map(),
   line: Deque<BoxName> = Deque(),  // the boxes that are waiting, in the order of their turns
 }
+  claim @open.size <= max_boxes
+  claim every name in @line { @open.has(name) }
+
+  // Each box that's owed an answer has one place in line.
+  claim every name, box in @open { @line.items().count_of(name) == Int(box.is_waiting) }
+  claim every _, box in @open {
+    box.search.keys() == @trie.keys
+      and box.last_answered <= box.newest
+      and if box.is_waiting { box.last_answered < box.newest and not box.search.is_done() }
+  }
 
 pub data Answer { request: Request, typed: List<Char>, matches: List<Match> }
 
+// The number of the box's latest answer, or -1 if it has had none since it was opened.
+spec fn Boxes.last_answered(self, name: BoxName) -> Int {
+  if @open.get(name) is some(box) { box.last_answered } else { -1 }
+}
+
+// Whether the box is owed an answer to this very request and text.
+spec fn Boxes.owes(self, request: Request, typed: [Char]) -> Bool {
+  @open.get(request.box) is some(box)
+    and box.is_waiting
+    and box.newest == request.number
+    and box.search.typed() == typed
+}
+
+// Whether every box but the named one has the same request and the same progress as before.
+spec fn Boxes.leaves_others(self, before: Boxes, name: BoxName) -> Bool {
+  every other: BoxName {
+    other == name or identical(@open.get(other), before.open.get(other))
+  }
+}
+
 pub fn Boxes.new(take trie: Frozen<Trie>) -> Boxes { Boxes { trie } }
 
-pub fn Boxes.has_work(self) -> Bool { not @line.is_empty() }
+pub fn Boxes.has_work(self) -> Bool {
+  claim every _, box in @open { result or not box.is_waiting }
+
+  not @line.is_empty()
+}
 
 // Replaces the box's request, and opens the box if it's new. Returns a refusal if no answer will
 // follow.
 pub fn Boxes.ask(edit self, request: Request, take typed: Typed) -> Refusal? {
-  if @open.get(request.box) is some(box) {
-    if request.number <= box.newest { return :stale }
-  } else {
-    if @open.size >= max_boxes { return :too_many_boxes }
-    @open[request.box] = SearchBox { newest: request.number, search: Search.new(@trie, []) }
+  spec before = old self
+  spec is_stale = before.open.get(request.box) is some(box) and request.number <= box.newest
+  spec is_crowded = not before.open.has(request.box) and before.open.size == max_boxes
+  claim if is_stale { result == :stale and identical(self, before) }
+  claim if is_crowded { result == :too_many_boxes and identical(self, before) }
+  claim if not is_stale and not is_crowded {
+    match old typed {
+      :letters(letters) => result is none and @owes(request, letters)
+      :unreadable(refusal) => result == refusal
+        and not @open[request.box].is_waiting
+        and @open[request.box].newest == request.number
+    }
   }
 
-  edit box = @open[request.box]
+  claim @last_answered(request.box) == before.last_answered(request.box)
+  claim @leaves_others(before, request.box) and identical(@trie, before.trie)
+
+  // No box is moved back in line. This one can only join it at the end, or leave it.
+  claim @line.items() == before.line.items()
+    or @line.items() == before.line.items() + [request.box]
+    or @line.items() == before.line.items().filter(name => name != request.box)
+
+  if @open.get(request.box) is some(box) {
+    if request.number <= box.newest { return :stale }
+  } else if @open.size >= max_boxes {
+    return :too_many_boxes
+  }
+
+  edit box = @open.get_or_insert_by(request.box, () => SearchBox {
+    newest: request.number,
+    search: Search.new(@trie, []),
+  })
+
   box.newest = request.number
   match take typed {
     :letters(letters) => {
@@ -53,7 +117,11 @@ pub fn Boxes.ask(edit self, request: Request, take typed: Typed) -> Refusal? {
 }
 
 // Drops the box's request and all that's known about it.
-pub fn Boxes.close(edit self, name: Str) {
+pub fn Boxes.close(edit self, name: BoxName) {
+  claim not @open.has(name) and @leaves_others(old self, name) and identical(@trie, old @trie)
+  claim @line.items() == old @line.items()
+    or @line.items() == (old @line.items()).filter(other => other != name)
+
   if @open.swap_remove(name) is some(box) and box.is_waiting {
     @line.retain(other => other != name)
   }
@@ -61,7 +129,34 @@ pub fn Boxes.close(edit self, name: Str) {
 
 // Gives the first box in line one step. Returns its answer if that finished its search.
 pub fn Boxes.take_turn(edit self) -> Answer? {
-  name = try @line.pop_front()
+  require @has_work()
+  spec before = old self
+  spec first = before.line.items()[0]
+  claim @leaves_others(before, first) and identical(@trie, before.trie)
+  claim @open.has(first) and @open[first].newest == before.open[first].newest
+  claim @line.items() == before.line.items()[1..] + if result is none { [first] } else { [] }
+
+  // The answer is the best list for the box's newest request.
+  claim if result is some(answer) {
+    answer.request.box == first
+      and before.owes(answer.request, answer.typed)
+      and is_best(@trie.keys, answer.typed, answer.matches)
+  }
+
+  // A box never gets older suggestions after newer ones, or the same ones twice.
+  claim if result is some(answer) {
+    before.last_answered(first) < answer.request.number
+      and @last_answered(first) == answer.request.number
+  }
+
+  // Otherwise the same search is nearer its end.
+  claim if result is none {
+    @last_answered(first) == before.last_answered(first)
+      and @open[first].search.typed() == before.open[first].search.typed()
+      and @open[first].search.steps_left() < before.open[first].search.steps_left()
+  }
+
+  name = @line.pop_front() else panic("a box is waiting")
   edit box = @open[name]
   box.search.step()
   if not box.search.is_done() {
@@ -70,6 +165,7 @@ pub fn Boxes.take_turn(edit self) -> Answer? {
   }
 
   box.is_waiting = false
+  box.last_answered = proof_only(box.newest)
   Answer {
     request: Request { box: name, number: box.newest },
     typed: box.search.typed(),

@@ -85,6 +85,8 @@ fn Ledger.check_ask(edit self, edit boxes: Boxes, box: Str, number: Int, text: L
 }
 
 fn Ledger.check_turn(edit self, edit boxes: Boxes) {
+  expect boxes.has_work() == not @owed.is_empty()
+  if not boxes.has_work() { return }
   answer = boxes.take_turn() else return
   expect @newest.get(answer.request.box) == Int(answer.request.number)
   expect @owed.swap_remove(answer.request.box) == answer.typed

@@ -65,8 +65,9 @@ fn read_more(edit connection: Connection, patience: Duration) -> Bool fails EndR
 fn search_and_reply(edit connection: Connection, edit session: Session) fails EndReason {
   deadline = Clock.monotonic() + spell_time
   for _ in 0..spell_turns {
+    if not session.has_work() { break }
     session.take_turn()
-    if not session.has_work() or Clock.monotonic() >= deadline { break }
+    if Clock.monotonic() >= deadline { break }
   }
 
   output = session.take_output()
