@@ -3,6 +3,7 @@
 // This is the usual table for edit distance, filled in for all the phrases at once. It has a row
 // for each number of mistakes, and a column for each prefix of the text. A cell lists the spots
 // that its prefix leads to with at most that many mistakes. Cells are only filled in on demand.
+import ./letters
 import ./phrases { Rank, no_phrase }
 import ./spelling { aligns, is_within }
 import ./spots { Spot, at_root, distinct, followed, reaches, skipping_one }
@@ -46,18 +47,10 @@ pub fn Alignments.new(take trie: Frozen<Trie>, take typed: List<Char>) -> Alignm
 pub fn Alignments.retype(edit self, take typed: List<Char>) {
   claim identical(@trie, old @trie) and @typed == old typed
 
-  shared = shared_prefix_size(@typed, typed)
+  shared = letters.shared_prefix_size(@typed, typed)
   prove every i in 0..=shared { @typed[..i] == typed[..i] }
   for edit row in @rows { row.truncate(shared + 1) }
   @typed = typed
-}
-
-fn shared_prefix_size(a: [Char], b: [Char]) -> Size {
-  claim result <= a.size and result <= b.size and a[..result] == b[..result]
-
-  var size: Size = 0
-  while size < a.size and size < b.size and a[size] == b[size] { size += 1 }
-  size
 }
 
 // The number of cells that a row has yet to get.

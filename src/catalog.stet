@@ -6,6 +6,8 @@ import ./ranking { Match }
 import ./trie { Trie }
 
 pub type Catalog { phrases: List<Text>, pub readonly trie: Frozen<Trie> }
+  // A rank means the same phrase in both.
+  claim @trie.keys == @phrases.map(phrase => letters.folded(phrase))
 
 // `phrases` is in order of rank.
 pub fn Catalog.new(take phrases: List<Text>) -> Catalog {

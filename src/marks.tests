@@ -29,9 +29,9 @@ expect shown("helo", "hello", 1) == "[hel]l[o]"
 
 test "every match can be marked, with typed letters, and each mistake costs at most one mark" {
   set_time_limit(120s)
-  keys = model.all_words("abc", 5)
-  for typed in model.all_words("abc", 5) {
-    for key in keys {
+  words = each(model.all_words("abc", 5), model.all_words("ab", 7))
+  for typed in words {
+    for key in words {
       mistakes = model.distance(typed, key)
       if mistakes > 2 { continue }
 
