@@ -33,7 +33,7 @@ fn FrontEnd.next(edit self) -> Reply? {
 fn FrontEnd.reply(edit self) -> Reply { @next() else panic("the connection closed early") }
 
 // Runs `check` against a server for these phrases, which then has to stop cleanly.
-fn with_server<E>(phrases: [Text], check: fn(net.Port) fails E) {
+fn with_server<T, E>(phrases: [Text], check: fn(net.Port) -> T fails E) -> T {
   program = Env.get("PROGRAM") else panic("PROGRAM isn't set")
   port = settings.port("PORT") else panic("PORT isn't set")
   var file = "", rng = random.new(1)
@@ -44,8 +44,9 @@ fn with_server<E>(phrases: [Text], check: fn(net.Port) fails E) {
   :started(server) = exec.start(command, exec.Start { output: :pipe, error: :inherit })
     else panic("the server didn't start")
   if Exec.stream(server, :output)?.next() is none { panic("the server didn't start") }
-  check(port)
+  outcome = check(port)
   if exec.stop(server, :term, 10s) is not :exited(0) { panic("the server didn't stop cleanly") }
+  outcome
 }
 
 fn random_phrases(count: Size, size: Size, first_letter: Char, alphabet_size: Int) -> List<Text> {
@@ -109,11 +110,7 @@ fn check_largest(port: net.Port, longest: Str) {
 
 // With thousands of different letters, these searches would take many seconds together.
 fn check_replacing(port: net.Port, slow_text: Str) {
-  var front = connect(port), burst = ""
-  for i in 0..max_boxes - 1 { burst.add(ask("{i}", 1, slow_text)) }
-  front.socket.add(burst + ask("quick", 1, ""))
-  if front.reply().box != "quick" { panic("a quick search waited for a slow one") }
-
+  var front = start_slow_searches(port, slow_text, max_boxes - 1)
   var other = connect(port)
   other.socket.add(ask("0", 7, ""))
   if other.reply().number != 7 { panic("another front end got the wrong reply") }
@@ -126,6 +123,15 @@ fn check_replacing(port: net.Port, slow_text: Str) {
   }
 }
 
+// Returns a front end whose requests have all been read, and that many of which are still going.
+fn start_slow_searches(port: net.Port, slow_text: Str, count: Size) -> FrontEnd {
+  var front = connect(port), burst = ""
+  for i in 0..count { burst.add(ask("{i}", 1, slow_text)) }
+  front.socket.add(burst + ask("quick", 1, ""))
+  if front.reply().box != "quick" { panic("a quick search waited for a slow one") }
+  front
+}
+
 fn main() {
   stem = "z".repeat(255)
   ordinary = random_phrases(1_000_000, 12, 'a', 26)
@@ -135,5 +141,12 @@ fn main() {
   })
 
   wide = random_phrases(500_000, 6, '一', 5000)
-  with_server(wide, port => check_replacing(port, wide[0] + "x".repeat(20)))
+  slow_text = wide[0] + "x".repeat(20)
+  var interrupted = with_server(wide, port => {
+    check_replacing(port, slow_text)
+    start_slow_searches(port, slow_text, 10)
+  })
+
+  // The server was told to stop partway through these.
+  for _ in 0..10 { _ = interrupted.reply() }
 }
