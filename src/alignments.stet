@@ -48,6 +48,8 @@ pub fn Alignments.retype(edit self, take typed: List<Char>) {
   claim identical(@trie, old @trie) and @typed == old typed
 
   shared = letters.shared_prefix_size(@typed, typed)
+
+  // The cells that are kept are for the same prefixes as before.
   prove every i in 0..=shared { @typed[..i] == typed[..i] }
   for edit row in @rows { row.truncate(shared + 1) }
   @typed = typed
@@ -72,9 +74,7 @@ pub fn Alignments.best_from(self, mistakes: Mistakes, from: Rank) -> Rank {
     }
   }
 
-  last_cell = @rows[mistakes][@typed.size]
-  prove is_cell(@trie, last_cell, @typed, mistakes)
-  spots.best_from(@trie, last_cell, from)
+  spots.best_from(@trie, @rows[mistakes][@typed.size], from)
 }
 
 // Fills in one more cell of a row.
@@ -87,7 +87,6 @@ pub fn Alignments.extend(edit self, mistakes: Mistakes) {
 
   at = @rows[mistakes].size
   prefix = @typed[..at]
-  prove every i in 0..=at { prefix[..i] == @typed[..i] }
   above: [List<Spot>] = if mistakes == 0 { [] } else { @rows[mistakes - 1][..at + 1] }
   @rows[mistakes].push(cell(@trie, prefix, mistakes, @rows[mistakes], above))
 }
@@ -107,7 +106,6 @@ fn cell(
 
   at = prefix.size
   right = if at == 0 { at_root(trie) } else { followed(trie, row[at - 1], prefix[at - 1]) }
-  prove at == 0 or is_cell(trie, row[at - 1], prefix[..at - 1], mistakes)
   if mistakes == 0 { return right }
 
   missing = skipping_one(above[at])
@@ -119,9 +117,6 @@ fn cell(
     followed(trie, followed(trie, above[at - 2], prefix[at - 1]), prefix[at - 2])
   }
 
-  prove is_cell(trie, above[at], prefix, mistakes - 1)
-  prove at == 0 or is_cell(trie, above[at - 1], prefix[..at - 1], mistakes - 1)
-  prove at <= 1 or is_cell(trie, above[at - 2], prefix[..at - 2], mistakes - 1)
   prove every rank: Rank, size: Int {
     reaches(trie, missing, rank, size) == reaches(trie, above[at], rank, size - 1)
   }
@@ -131,15 +126,6 @@ fn cell(
   }
 
   spec all = right + missing + wrong + extra + swapped
-  prove every rank: Rank, size: Int {
-    reaches(trie, all, rank, size)
-      == (reaches(trie, right, rank, size)
-        or reaches(trie, missing, rank, size)
-        or reaches(trie, wrong, rank, size)
-        or reaches(trie, extra, rank, size)
-        or reaches(trie, swapped, rank, size))
-  }
-
   prove is_cell(trie, all, prefix, mistakes)
   distinct(right + missing + wrong + extra + swapped)
 }

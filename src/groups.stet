@@ -42,12 +42,7 @@ pub fn everything(keys: [List<Char>]) -> Group {
   claim result.depth == 0
   claim every rank: Rank { result.ranks.has(rank) == (rank < keys.size) }
 
-  ranks = List.filled_by(keys.size, rank => Rank(rank))
-  prove every rank: Rank {
-    if rank < keys.size { ranks[rank] == rank }
-  }
-
-  Group { depth: 0, letter: '\0', ranks }
+  Group { depth: 0, letter: '\0', ranks: List.filled_by(keys.size, rank => Rank(rank)) }
 }
 
 pub fn Group.best(self) -> Rank {
@@ -77,9 +72,6 @@ pub fn split(keys: [List<Char>], group: Group) -> List<Group> {
     .filter(rank => keys[rank].size > group.depth)
     .map(rank => Continuation { rank, letter: keys[rank][group.depth] })
   longer.sort_by_int(next => Int(next.letter))
-  prove every next in longer {
-    group.ranks.has(next.rank) and has_letter(keys, next.rank, group.depth, next.letter)
-  }
 
   prove every rank in group.ranks {
     if keys[rank].size > group.depth {
@@ -89,17 +81,7 @@ pub fn split(keys: [List<Char>], group: Group) -> List<Group> {
 
   var children = List<Group>()
   for at, next in longer {
-    invariant every j in 0..children.size {
-      every i in 0..j { children[i].letter < children[j].letter }
-    }
-
     invariant every child in children { at > 0 and child.letter <= longer[at - 1].letter }
-    invariant every child in children {
-      child.depth == group.depth + 1 and every rank in child.ranks {
-        group.ranks.has(rank) and has_letter(keys, rank, group.depth, child.letter)
-      }
-    }
-
     invariant every i in 0..at {
       any child in children { child.ranks.has(longer[i].rank) }
     }

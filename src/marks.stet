@@ -45,8 +45,6 @@ fn positions_from(typed: [Char], key: [Char], start: Size, mistakes: Mistakes) -
 
   same = letters.shared_prefix_size(typed, key[start..])
   marked = List.filled_by(same, i => Size(start + i))
-  prove every i in 0..same { key[start + i] == typed[i] }
-  prove are_typed(marked, typed, key, start)
   if same == typed.size { return marked }
   if mistakes == 0 { return none }
 
@@ -86,9 +84,8 @@ pub fn runs(positions: [Size]) -> List<Run> {
   claim every at: Size { covers(result, at) == positions.has(at) }
 
   var joined = List<Run>()
-  for i, at in positions {
+  for at in positions {
     invariant every run in joined { run.start < run.end }
-    invariant every other: Size { covers(joined, other) == positions[..i].has(other) }
 
     if edit joined.last() is some(run) and run.end == at {
       run.end += 1

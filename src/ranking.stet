@@ -66,20 +66,7 @@ proof fn same_start(keys: [List<Char>], typed: [Char], a: [Match], b: [Match], c
   decreases count
   claim every i in 0..count { a.get(i) == b.get(i) }
 
-  if count > 0 {
-    same_start(keys, typed, a, b, count - 1)
-    if count <= a.size { next_is_no_worse(keys, typed, a, b, count - 1) }
-    if count <= b.size { next_is_no_worse(keys, typed, b, a, count - 1) }
-  }
-}
-
-proof fn next_is_no_worse(keys: [List<Char>], typed: [Char], a: [Match], b: [Match], at: Int) {
-  require is_best(keys, typed, a), is_best(keys, typed, b), 0 <= at < a.size
-  require every i in 0..at { a.get(i) == b.get(i) }
-  claim at < b.size and not a[at].beats(b[at])
-
-  prove every i in 0..at { i < b.size and b[i].beats(a[at]) }
-  prove is_match(keys, typed, a[at])
+  if count > 0 { same_start(keys, typed, a, b, count - 1) }
 }
 
 // If a list shows a phrase that doesn't start with exactly what was typed, then every phrase that
@@ -99,6 +86,5 @@ pub proof fn exact_comes_first(
   claim any above in list[..at] { above.rank == exact }
 
   spelling.no_mistakes_is_a_prefix(typed, keys[exact])
-  spelling.no_mistakes_is_a_prefix(typed, keys[list[at].rank])
   prove is_match(keys, typed, Match { rank: exact, mistakes: 0 })
 }

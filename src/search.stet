@@ -94,7 +94,6 @@ fn add_matches(edit taken: List<Match>, alignments: Alignments, mistakes: Mistak
       }
     }
 
-    prove is_new == is_match(keys, alignments.typed, Match { rank, mistakes })
     if is_new { taken.push(Match { rank, mistakes }) }
     from = rank + 1
   }

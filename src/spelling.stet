@@ -32,12 +32,6 @@ pub proof fn no_mistakes_is_a_prefix(typed: [Char], key: [Char]) {
   require typed.size <= Int.max_value()
   claim is_within(typed, key, 0) == typed.is_prefix_of(key)
 
-  prove every size: Int {
-    aligns(typed, key, size, 0) == (size == typed.size and typed.is_prefix_of(key))
-  } by {
-    aligns_exactly(typed, key, size)
-  }
-
   aligns_exactly(typed, key, typed.size)
 }
 

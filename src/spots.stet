@@ -48,14 +48,7 @@ pub fn followed(trie: Trie, spots: [Spot], letter: Char) -> List<Spot> {
   }
 
   var found = List<Spot>()
-  for at, spot in spots {
-    invariant every rank: Rank, size: Int {
-      reaches(trie, found, rank, size) == leads_on(trie, spots[..at], letter, rank, size)
-    }
-
-    follow(trie, spot, letter, edit found)
-  }
-
+  for spot in spots { follow(trie, spot, letter, edit found) }
   found
 }
 
@@ -94,8 +87,6 @@ pub fn best_from(trie: Trie, spots: [Spot], from: Rank) -> Rank {
 
   var best = no_phrase
   for at, spot in spots {
-    invariant best == no_phrase
-      or (best >= from and any size: Int { reaches(trie, spots, best, size) })
     invariant every earlier in spots[..at] {
       every rank: Rank {
         if rank >= from and trie.holds(earlier.node, rank) { best <= rank }

@@ -6,7 +6,7 @@ import ./phrases { Rank, no_phrase }
 pub type Node = u32
 pub const root: Node = 0
 
-// Apart from `keys`, these lists have an item for each node.
+// `keys` has each phrase's letters, and the other lists have an item for each node.
 pub type Trie {
   letters: List<Char>,       // the last letter of its prefix
   best: List<Rank>,          // the most popular phrase that it holds
@@ -21,6 +21,7 @@ pub type Trie {
   claim describes(@letters, @best, @keys, @groups)
   claim @endings.size == @groups.size and links(@endings, @child_starts, @keys, @groups)
 
+// Whether each node has its group's letter and best phrase.
 spec fn describes(letters: [Char], best: [Rank], keys: [List<Char>], groups: [Group]) -> Bool {
   letters.size == groups.size and best.size == groups.size and every node in 0..groups.size {
     letters[node] == groups[node].letter
@@ -31,6 +32,7 @@ spec fn describes(letters: [Char], best: [Rank], keys: [List<Char>], groups: [Gr
   }
 }
 
+// Whether the nodes that have an ending so far have the right one, and the right children.
 spec fn links(endings: [Rank], starts: [Node], keys: [List<Char>], groups: [Group]) -> Bool {
   endings.size <= groups.size
     and starts.size == endings.size + 1
@@ -122,7 +124,6 @@ pub fn Trie.best_from(self, node: Node, from: Rank) -> Rank {
   var best = if @endings[node] >= from { @endings[node] } else { no_phrase }
   (start, end) = @children(node)
   for child in start..end {
-    invariant best == no_phrase or (best >= from and @holds(node, best))
     invariant @endings[node] < from or best <= @endings[node]
     invariant every earlier in start..child {
       every rank: Rank {
