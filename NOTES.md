@@ -18,6 +18,23 @@ SPEC.md is a brief, so these are decided here until the owner says otherwise.
 3. What I'm shown depends only on what's in my box now, and not on what I typed before.
 4. My box never gets older suggestions after newer ones, and a request that I've replaced isn't
    searched for any further.
-5. Nothing that's typed in another box changes, cancels or holds back my suggestions.
+5. Nothing that's typed in another box changes or cancels my suggestions, or takes my turn.
 6. My last keystroke is always answered.
 7. Only letters that I typed are marked.
+
+## Other rules
+- Lines whose phrases differ only in case, or in how an accent is encoded, are one phrase. Their
+  counts are added, and it's spelled as on the line with the highest count.
+- Phrases that are equally popular keep the order of the file.
+- A phrase has at most 256 letters. A bad line stops the server from starting, with exit code 1 and
+  the line's number. Blank lines, and spaces around a phrase, are ignored.
+- The phrases are read once, at the start.
+- A text is matched from the start of a phrase, and its spaces count as letters. An empty text gets
+  the most popular phrases.
+- Both letters of a swapped pair are marked, and the pair can't have another mistake in it.
+- A reply that was already sent can still arrive after the front end has sent a newer request or a
+  `close`. Its number tells which request it's for.
+- A connection may be silent for any time between lines, but only for a minute within one. It's also
+  dropped if it leaves replies unread for a minute.
+- If the front end closes its sending side or sends a bad command, the requests before that are
+  still answered. So are those that were read before a shutdown, for up to two seconds.
