@@ -23,36 +23,79 @@ spec fn is_cell(trie: Trie, cell_spots: [Spot], typed: [Char], mistakes: Int) ->
   }
 }
 
-spec fn is_row(trie: Trie, row: [List<Spot>], typed: [Char], mistakes: Int) -> Bool {
+// Whether the row's cells are right, from that column on.
+spec fn is_row(trie: Trie, row: [List<Spot>], typed: [Char], mistakes: Int, from: Int) -> Bool {
   row.size <= typed.size + 1
-    and every i in 0..row.size { is_cell(trie, row[i], typed[..i], mistakes) }
+    and every i in max(from, 0)..row.size { is_cell(trie, row[i], typed[..i], mistakes) }
+}
+
+// A new cell is worked out from this many of the columns before it.
+const needed_columns = 2
+
+spec fn spots_in(row: [List<Spot>]) -> Int {
+  claim result >= 0
+
+  row.sum(cell_spots => cell_spots.size)
 }
 
 pub type Alignments {
   pub readonly trie: Frozen<Trie>,
   pub readonly typed: List<Char>,
   rows: List<Row>,
+  forgotten: Size = 0,  // The cells of this many columns have been emptied, to save memory.
+  pub readonly spot_count: Int = 0,
 }
   // No cell is ever out of date, whatever was typed before.
   claim @rows.size == max_mistakes + 1
-    and every mistakes, row in @rows { is_row(@trie, row, @typed, mistakes) }
+    and every mistakes, row in @rows { is_row(@trie, row, @typed, mistakes, @forgotten) }
+  claim @forgotten == 0 or every row in @rows { @forgotten + needed_columns <= row.size }
+  claim @spot_count == spots_in(@rows[0]) + spots_in(@rows[1]) + spots_in(@rows[2])
 
 pub fn Alignments.new(take trie: Frozen<Trie>, take typed: List<Char>) -> Alignments {
-  claim identical(result.trie, old trie) and result.typed == old typed
+  claim identical(result.trie, old trie) and result.typed == old typed and result.spot_count == 0
 
   Alignments { trie, typed, rows: List.filled(max_mistakes + 1, Row()) }
 }
 
 // Changes the text. A cell depends only on its own prefix, so those that both texts share are kept.
 pub fn Alignments.retype(edit self, take typed: List<Char>) {
-  claim identical(@trie, old @trie) and @typed == old typed
+  claim identical(@trie, old @trie) and @typed == old typed and @spot_count <= old @spot_count
 
   shared = letters.shared_prefix_size(@typed, typed)
+  if @forgotten > 0 and shared + 1 < @forgotten + needed_columns { @forget_all() }
 
   // The cells that are kept are for the same prefixes as before.
   prove every i in 0..=shared { @typed[..i] == typed[..i] }
-  for edit row in @rows { row.truncate(shared + 1) }
+  for edit row in @rows { @spot_count -= shorten(edit row, shared + 1) }
   @typed = typed
+}
+
+// Returns how many spots that freed.
+fn shorten(edit row: Row, size: Size) -> Int {
+  claim row == (old row)[..min(size, old row.size)]
+  claim 0 <= result == spots_in(old row) - spots_in(row)
+
+  freed = row[min(size, row.size)..].sum(cell_spots => cell_spots.size)
+  row.truncate(size)
+  freed
+}
+
+pub fn Alignments.forget_all(edit self) {
+  claim identical(@trie, old @trie) and @typed == old @typed and @spot_count == 0
+
+  self = Alignments.new(@trie, @typed)
+}
+
+// Empties the first columns until at most `room` spots are left, or the rest are all needed. The
+// first columns are usually by far the largest, and only a change near the start would use them.
+pub fn Alignments.forget_passed(edit self, room: Size) {
+  claim identical(@trie, old @trie) and @typed == old @typed
+  claim every row: Mistakes { @missing_cells(row) == (old self).missing_cells(row) }
+
+  while @spot_count > room and @rows.all(row => @forgotten + needed_columns < row.size) {
+    for edit row in @rows { @spot_count -= replace(edit row[@forgotten], []).size }
+    @forgotten += 1
+  }
 }
 
 // The number of cells that a row has yet to get.
@@ -88,7 +131,9 @@ pub fn Alignments.extend(edit self, mistakes: Mistakes) {
   at = @rows[mistakes].size
   prefix = @typed[..at]
   above: [List<Spot>] = if mistakes == 0 { [] } else { @rows[mistakes - 1][..at + 1] }
-  @rows[mistakes].push(cell(@trie, prefix, mistakes, @rows[mistakes], above))
+  next = cell(@trie, prefix, mistakes, @rows[mistakes], above)
+  @spot_count += next.size
+  @rows[mistakes].push(next)
 }
 
 // Works out the cell for `prefix`, from those before it in its row and those in the row above.
@@ -99,9 +144,10 @@ fn cell(
   row: [List<Spot>],
   above: [List<Spot>],
 ) -> List<Spot> {
-  proved require row.size == prefix.size and is_row(trie, row, prefix, mistakes)
+  spec from = prefix.size - needed_columns
+  proved require row.size == prefix.size and is_row(trie, row, prefix, mistakes, from)
   proved require mistakes == 0
-    or (above.size == prefix.size + 1 and is_row(trie, above, prefix, mistakes - 1))
+    or (above.size == prefix.size + 1 and is_row(trie, above, prefix, mistakes - 1, from))
   claim is_cell(trie, result, prefix, mistakes)
 
   at = prefix.size

@@ -23,6 +23,7 @@ pub type Search {
 
 pub fn Search.new(take trie: Frozen<Trie>, take typed: List<Char>) -> Search {
   claim result.keys() == (old trie).keys and result.typed() == old typed
+  claim result.spot_count() == 0
 
   Search { alignments: Alignments.new(trie, typed) }
 }
@@ -30,6 +31,7 @@ pub fn Search.new(take trie: Frozen<Trie>, take typed: List<Char>) -> Search {
 // Drops the search for the old text, finished or not, and keeps the work that the new one can use.
 pub fn Search.retype(edit self, take typed: List<Char>) {
   claim @keys() == (old self).keys() and @typed() == old typed and not @is_done()
+  claim @spot_count() <= (old self).spot_count()
 
   @alignments.retype(typed)
   @mistakes = 0
@@ -39,6 +41,9 @@ pub fn Search.retype(edit self, take typed: List<Char>) {
 pub spec fn Search.keys(self) -> [List<Char>] { @alignments.trie.keys }
 
 pub fn Search.typed(self) -> [Char] { @alignments.typed }
+
+// The size of the work that it has saved.
+pub fn Search.spot_count(self) -> Int { @alignments.spot_count }
 
 pub fn Search.is_done(self) -> Bool {
   @taken.size == max_matches or @mistakes > allowed_mistakes(@typed().size)
@@ -60,6 +65,26 @@ pub spec fn Search.steps_left(self) -> Int {
 
 spec fn Search.steps_left_in(self, row: Mistakes) -> Int {
   if row < @mistakes { 0 } else { @alignments.missing_cells(row) + 1 }
+}
+
+// Takes one step, and leaves at most `room` spots saved. If it can't stop there without losing its
+// place, it takes more steps until it can.
+pub fn Search.take_turn(edit self, room: Size) {
+  require not @is_done()
+  claim @keys() == (old self).keys() and @typed() == (old self).typed()
+  claim @is_done() or @steps_left() < (old self).steps_left()
+  claim @spot_count() <= room
+
+  while not @is_done() {
+    // The first step brings it nearer its end, and nothing here undoes that.
+    invariant identical(self, old self) or @steps_left() < (old self).steps_left()
+
+    @step()
+    @alignments.forget_passed(room)
+    if @spot_count() <= room { return }
+  }
+
+  @alignments.forget_all()
 }
 
 pub fn Search.step(edit self) {

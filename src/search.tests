@@ -96,6 +96,50 @@ test "after any edits, each cut short at any step, the list is that of a fresh s
   }
 }
 
+test "with little room, and any edits, a search stays within it and finds the same list" (
+  words: List<List<Letter>>,
+  changes: List<(Edit, u8, u8)>,
+) {
+  keys = model.distinct_keys(words)
+  var typed = List<Char>(), search = Search.new(Frozen.of(Trie.new(keys)), [])
+  for (change, turns, room) in changes {
+    typed = edited(typed, change)
+    search.retype(typed)
+    for _ in 0..turns % 32 {
+      if search.is_done() { break }
+      search.take_turn(room % 32)
+      expect search.spot_count() <= room % 32
+    }
+
+    var finished = copy search
+    expect finished.finish() == model.best(keys, typed)
+  }
+}
+
+// Returns a finished search that has kept at most `room` spots. Its first cells have hundreds.
+fn crowded_search(room: Size) -> (List<List<Char>>, Search) {
+  keys = model.all_words("abcdefghij", 2).map(start => start + "xy".char_list() + start + start)
+  var search = Search.new(Frozen.of(Trie.new(keys)), "xyabwbc".char_list())
+  while not search.is_done() { search.take_turn(room) }
+  (keys, search)
+}
+
+test "a change at any letter finds the best list, however many columns were forgotten" {
+  (keys, search) = crowded_search(each(0, 30, 100, 200, 300, 1000))
+  for kept in 0..=7 {
+    typed = search.typed()[..kept] + "xyababa".char_list()[kept..]
+    var changed = copy search
+    changed.retype(typed)
+    expect changed.finish() == model.best(keys, typed)
+  }
+}
+
+test "a search that's short of room keeps its last columns for the next keystroke" {
+  expect crowded_search(10_000).1.spot_count() > 300
+  var search = crowded_search(30).1
+  expect search.count_steps("xyabwbcd") == 3 * (1 + 1)
+}
+
 fn Search.count_steps(edit self, typed: Str) -> Int {
   @retype(typed.char_list())
   var steps = 0
