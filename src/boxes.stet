@@ -1,5 +1,6 @@
 // The search boxes of one connection. Each has at most one request, its newest, and those that
-// await an answer take turns at one step of their search each.
+// await an answer take turns at their searches. A turn is one step, unless the box is short of
+// room.
 import ./protocol { BoxName, Refusal, Request, RequestNumber, Typed }
 import ./ranking { Match, is_best }
 import ./search { Search }
@@ -7,10 +8,18 @@ import ./trie { Trie }
 
 pub const max_boxes = 2000
 
+// How many spots of saved work the boxes may keep between turns. Each box has its own room, which
+// no other can take, and may borrow what's left of the spare room.
+pub data Room { own: Size, spare: Size }
+
+// A spot has 8 bytes, so these are 32 KB and 128 MB.
+pub const usual_room = Room { own: 4096, spare: 16 << 20 }
+
 type SearchBox {
   newest: RequestNumber,
   is_waiting: Bool = false,
   search: Search,
+  borrowed: Size = 0,  // its part of the spare room
   last_answered: ProofOnly<Int> = proof_only(-1),
 }
 
@@ -18,6 +27,8 @@ pub type Boxes {
   trie: Frozen<Trie>,
   open: Map<BoxName, SearchBox> = Map(),
   line: Deque<BoxName> = Deque(),  // the boxes that are waiting, in the order of their turns
+  room: Room,
+  lent: Size = 0,
 }
   claim @open.size <= max_boxes
   claim every name in @line { @open.has(name) }
@@ -29,6 +40,25 @@ pub type Boxes {
       and box.last_answered <= box.newest
       and if box.is_waiting { box.last_answered < box.newest and not box.search.is_done() }
   }
+  claim every _, box in @open { box.search.spot_count() <= @room.own + box.borrowed }
+  claim @lent == @open.values().sum(box => box.borrowed) and @lent <= @room.spare
+  claim every method { @room == old @room }
+
+// Whatever is typed, all the boxes' saved work together has a fixed limit.
+pub proof fn saved_work_is_limited(boxes: Boxes) {
+  claim boxes.open.values().sum(box => box.search.spot_count())
+    <= max_boxes * boxes.room.own + boxes.room.spare
+
+  within_loans(boxes.open.values(), boxes.room.own)
+}
+
+proof fn within_loans(boxes: [SearchBox], own: Size) {
+  require every box in boxes { box.search.spot_count() <= own + box.borrowed }
+  claim boxes.sum(box => box.search.spot_count())
+    <= boxes.size * own + boxes.sum(box => box.borrowed)
+
+  if boxes.size > 0 { within_loans(boxes[..boxes.size - 1], own) }
+}
 
 pub data Answer { request: Request, typed: List<Char>, matches: List<Match> }
 
@@ -52,7 +82,7 @@ spec fn Boxes.leaves_others(self, before: Boxes, name: BoxName) -> Bool {
   }
 }
 
-pub fn Boxes.new(take trie: Frozen<Trie>) -> Boxes { Boxes { trie } }
+pub fn Boxes.new(take trie: Frozen<Trie>, room: Room) -> Boxes { Boxes { trie, room } }
 
 pub fn Boxes.has_work(self) -> Bool {
   claim every _, box in @open { result or not box.is_waiting }
@@ -122,12 +152,12 @@ pub fn Boxes.close(edit self, name: BoxName) {
   claim @line.items() == old @line.items()
     or @line.items() == (old @line.items()).filter(other => other != name)
 
-  if @open.swap_remove(name) is some(box) and box.is_waiting {
-    @line.retain(other => other != name)
-  }
+  box = @open.swap_remove(name) else return
+  @lent -= box.borrowed
+  if box.is_waiting { @line.retain(other => other != name) }
 }
 
-// Gives the first box in line one step. Returns its answer if that finished its search.
+// Gives the first box in line a turn. Returns its answer if that finished its search.
 pub fn Boxes.take_turn(edit self) -> Answer? {
   require @has_work()
   spec before = old self
@@ -158,7 +188,10 @@ pub fn Boxes.take_turn(edit self) -> Answer? {
 
   name = @line.pop_front() else panic("a box is waiting")
   edit box = @open[name]
-  box.search.step()
+  lent_to_others = @lent - box.borrowed
+  box.search.take_turn(@room.own + (@room.spare - lent_to_others))
+  box.borrowed = max(box.search.spot_count() - @room.own, 0)
+  @lent = lent_to_others + box.borrowed
   if not box.search.is_done() {
     @line.push_back(name)
     return none

@@ -3,7 +3,7 @@ import ./model { Letter }
 const keys: List<List<Char>> =
   ["abc", "abcabc", "bca", "aabbcc", "cabbac", "ab", "c"].map(phrase => phrase.char_list())
 
-fn new_boxes() -> Boxes { Boxes.new(Frozen.of(Trie.new(keys))) }
+fn new_boxes(room: Room = usual_room) -> Boxes { Boxes.new(Frozen.of(Trie.new(keys)), room) }
 
 fn Boxes.enter(edit self, box: Str, number: Int, text: Str) -> Refusal? {
   @ask(Request { box, number }, :letters(text.char_list()))
@@ -64,6 +64,26 @@ test "when there are too many boxes, the open ones still work, and closing one m
   expect boxes.finish().size == max_boxes
 }
 
+fn Boxes.saved(self, name: Str) -> Int { @open[name].search.spot_count() }
+
+test "a box is answered when another has all the spare room, which closing gives back" {
+  var roomy = new_boxes()
+  _ = roomy.enter("a", 1, "abcabc")
+  _ = roomy.finish()
+  needed = roomy.saved("a")
+
+  var boxes = new_boxes(Room { own: 2, spare: needed - 2 })
+  _ = boxes.enter("first", 1, "abcabc")
+  expect boxes.finish() == ["first 1"]
+  _ = boxes.enter("second", 1, "abcabc")
+  expect boxes.finish() == ["second 1"]
+  expect boxes.saved("first") == needed and boxes.saved("second") <= 2
+
+  boxes.close("first")
+  _ = boxes.enter("second", 2, "abcabc")
+  expect boxes.finish() == ["second 2"] and boxes.saved("second") == needed
+}
+
 type Name = left | middle | right
 type Event = ask(Name, u8, List<Letter>) | garble(Name, u8) | close(Name) | turns(u8)
 
@@ -96,8 +116,10 @@ fn Ledger.check_turn(edit self, edit boxes: Boxes) {
 
 test "however boxes interleave, just each one's newest request is answered, once" (
   events: List<Event>,
+  tight: (u8, u8)?,
 ) {
-  var boxes = new_boxes(), ledger = Ledger {}
+  room = tight.map(((own, spare)) => Room { own: own % 16, spare: spare % 64 }) else usual_room
+  var boxes = new_boxes(room), ledger = Ledger {}
   for event in events {
     match event {
       :ask(box, number, word) => ledger.check_ask(edit boxes, box.name, number, model.spelled(word))

@@ -1,5 +1,5 @@
 // Turns one connection's input into its output. Nothing here waits.
-import ./boxes { Boxes }
+import ./boxes { Boxes, usual_room }
 import ./catalog { Catalog }
 import ./protocol { Command, max_line_size }
 
@@ -13,7 +13,7 @@ pub type Session {
 pub data NotACommand {}
 
 pub fn Session.new(catalog: Catalog) -> Session {
-  Session { catalog, boxes: Boxes.new(catalog.trie) }
+  Session { catalog, boxes: Boxes.new(catalog.trie, usual_room) }
 }
 
 // Carries out each whole line, and returns how many bytes it used. A line that's too long is dealt

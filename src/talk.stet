@@ -3,6 +3,7 @@
 import net
 import tasks
 import server/listener { Connection, EndReason }
+import ./boxes { max_boxes, usual_room }
 import ./catalog { Catalog }
 import ./session { NotACommand, Session }
 
@@ -23,6 +24,9 @@ pub const options: listener.Options = listener.Options {
   memory_per_connection: 16 << 20,  // for the saved work of some hundreds of boxes
   limits: tasks.Limits { cpu: :per_slice(10s), memory: 1 << 30 },
 }
+
+// The boxes' saved work leaves most of a connection's memory for the search whose turn it is.
+expect 8 * (max_boxes * usual_room.own + usual_room.spare) < options.limits.memory / 4
 
 pub fn handle_connection(edit connection: Connection, catalog: Catalog) fails EndReason {
   var session = Session.new(catalog)
