@@ -158,7 +158,7 @@ pub fn Boxes.close(edit self, name: BoxName) {
 }
 
 // Gives the first box in line a turn. Returns its answer if that finished its search.
-pub fn Boxes.take_turn(edit self) -> Answer? {
+pub fn Boxes.take_turn(edit self, may_borrow: Bool = true) -> Answer? {
   require @has_work()
   spec before = old self
   spec first = before.line.items()[0]
@@ -186,10 +186,13 @@ pub fn Boxes.take_turn(edit self) -> Answer? {
       and @open[first].search.steps_left() < before.open[first].search.steps_left()
   }
 
+  claim may_borrow or @open[first].search.spot_count() <= @room.own
+
   name = @line.pop_front() else panic("a box is waiting")
   edit box = @open[name]
   lent_to_others = @lent - box.borrowed
-  box.search.take_turn(@room.own + (@room.spare - lent_to_others))
+  spare = if may_borrow { @room.spare - lent_to_others } else { 0 }
+  box.search.take_turn(@room.own + spare)
   box.borrowed = max(box.search.spot_count() - @room.own, 0)
   @lent = lent_to_others + box.borrowed
   if not box.search.is_done() {

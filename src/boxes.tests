@@ -84,6 +84,15 @@ test "a box is answered when another has all the spare room, which closing gives
   expect boxes.finish() == ["second 2"] and boxes.saved("second") == needed
 }
 
+test "while it may not borrow, a box gives back what it had" {
+  var boxes = new_boxes(Room { own: 2, spare: 1000 })
+  _ = boxes.enter("a", 1, "abcabc")
+  expect boxes.finish() == ["a 1"] and boxes.lent > 0
+  _ = boxes.enter("a", 2, "abcabca")
+  while boxes.has_work() { _ = boxes.take_turn(may_borrow: false) }
+  expect boxes.lent == 0
+}
+
 type Name = left | middle | right
 type Event = ask(Name, u8, List<Letter>) | garble(Name, u8) | close(Name) | turns(u8)
 

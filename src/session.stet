@@ -46,10 +46,10 @@ pub fn Session.has_work(self) -> Bool { @boxes.has_work() }
 
 pub fn Session.is_idle(self) -> Bool { not @has_work() and @output.is_empty() }
 
-pub fn Session.take_turn(edit self) {
+pub fn Session.take_turn(edit self, may_borrow: Bool = true) {
   require @has_work()
 
-  answer = @boxes.take_turn() else return
+  answer = @boxes.take_turn(may_borrow) else return
   suggestions = answer.matches.map(found => @catalog.suggestion(answer.typed, found))
   @output.add(protocol.suggest_line(answer.request, suggestions))
 }

@@ -1,6 +1,7 @@
 // Handles one front end's connection. It alternates between reading what has arrived and a short
 // spell of searching, so a newer keystroke is seen while the older one's search is still going.
 import net
+import runtime
 import tasks
 import server/listener { Connection, EndReason }
 import ./boxes { max_boxes, usual_room }
@@ -21,7 +22,7 @@ pub const options: listener.Options = listener.Options {
   idle_timeout: forever,  // All the users may be away. TCP keepalive drops a dead front end.
   read_timeout: 60s,
   shutdown_timeout: 4s,
-  memory_per_connection: 16 << 20,  // for the saved work of some hundreds of boxes
+  memory_per_connection: 16 << 20,  // for the own room of 500 boxes
   limits: tasks.Limits { cpu: :per_slice(10s), memory: 1 << 30 },
 }
 
@@ -68,9 +69,10 @@ fn read_more(edit connection: Connection, patience: Duration) -> Bool fails EndR
 
 fn search_and_reply(edit connection: Connection, edit session: Session) fails EndReason {
   deadline = Clock.monotonic() + spell_time
+  may_borrow = has_spare_memory()
   for _ in 0..spell_turns {
     if not session.has_work() { break }
-    session.take_turn()
+    session.take_turn(may_borrow)
     if Clock.monotonic() >= deadline { break }
   }
 
@@ -79,6 +81,14 @@ fn search_and_reply(edit connection: Connection, edit session: Session) fails En
 
   // This lets the other connections run.
   if not tasks.yield_now() { fail EndReason.aborted }
+}
+
+// Many connections' spare room can add up to more than the process has. At three quarters of its
+// limit it ends the larger connections, so this stops well before that.
+fn has_spare_memory() -> Bool {
+  limit = runtime.read(:memory_limit) else return true
+  used = runtime.read(:memory) else return true
+  used < limit / 2
 }
 
 pub fn send_goodbye(socket: net.Conn, reason: EndReason) {

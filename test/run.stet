@@ -1,53 +1,11 @@
 // Tries the built server for what a simulation can't show: real sizes, and work that takes time.
 //
 // This starts in an empty folder, with the program's path in PROGRAM and a free port in PORT.
-import exec
-import io
-import json
 import net
 import random
-import settings
-import streams
+import ./support/front_end { FrontEnd, Reply, ask, connect, with_server }
 
 const max_boxes = 2000
-
-unique type FrontEnd { socket: net.Conn, lines: streams.LineReader }
-
-data Reply { box: Text, number: Int, suggestions: Text }
-
-fn connect(port: net.Port) -> FrontEnd {
-  FrontEnd { socket: net.connect("127.0.0.1", port), lines: streams.LineReader.new(1 << 20) }
-}
-
-fn ask(box: Str, number: Int, text: Str) -> Text { "ask {box} {number} {json.quote(text)}\n" }
-
-// Returns none once the server has closed the connection.
-fn FrontEnd.next(edit self) -> Reply? {
-  if not @socket.next_line(edit @lines) { return none }
-  line = @lines.line().utf8_lossy()
-  (head, rest) = line.cut('[')
-  ["suggest", box, digits] = head.words().list() else panic("not a suggestion: {line}")
-  Reply { box, number: digits.to_int() else panic("no number"), suggestions: rest else "" }
-}
-
-fn FrontEnd.reply(edit self) -> Reply { @next() else panic("the connection closed early") }
-
-// Runs `check` against a server for these phrases, which then has to stop cleanly.
-fn with_server<T, E>(phrases: [Text], check: fn(net.Port) -> T fails E) -> T {
-  program = Env.get("PROGRAM") else panic("PROGRAM isn't set")
-  port = settings.port("PORT") else panic("PORT isn't set")
-  var file = "", rng = random.new(1)
-  for phrase in phrases { file.add("{1_000_000 / rng.between(1, 100_000)} {phrase}\n") }
-  io.save("phrases.txt", file)
-
-  command = exec.any_program(program, ["--listen", "127.0.0.1:{port}", "--phrases", "phrases.txt"])
-  :started(server) = exec.start(command, exec.Start { output: :pipe, error: :inherit })
-    else panic("the server didn't start")
-  if Exec.stream(server, :output)?.next() is none { panic("the server didn't start") }
-  outcome = check(port)
-  if exec.stop(server, :term, 10s) is not :exited(0) { panic("the server didn't stop cleanly") }
-  outcome
-}
 
 fn random_phrases(count: Size, size: Size, first_letter: Char, alphabet_size: Int) -> List<Text> {
   var rng = random.new(2), phrases = List<Text>()
@@ -135,14 +93,14 @@ fn start_slow_searches(port: net.Port, slow_text: Str, count: Size) -> FrontEnd 
 fn main() {
   stem = "z".repeat(255)
   ordinary = random_phrases(1_000_000, 12, 'a', 26)
-  with_server(ordinary + ["a", "b", "c", "d", "e"].map(last => stem + last), port => {
+  with_server(ordinary + ["a", "b", "c", "d", "e"].map(last => stem + last), "4G", port => {
     check_typing(port, ordinary[..max_boxes])
     check_largest(port, stem + "z")
   })
 
   wide = random_phrases(500_000, 6, '一', 5000)
   slow_text = wide[0] + "x".repeat(20)
-  var interrupted = with_server(wide, port => {
+  var interrupted = with_server(wide, "4G", port => {
     check_replacing(port, slow_text)
     start_slow_searches(port, slow_text, 10)
   })

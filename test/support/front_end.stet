@@ -1,0 +1,51 @@
+// Starts the built server and talks to it, for the scripts in test/ and slow/.
+import exec
+import io
+import json
+import net
+import random
+import settings
+import streams
+
+pub unique type FrontEnd { pub socket: net.Conn, lines: streams.LineReader }
+
+pub data Reply { box: Text, number: Int, suggestions: Text }
+
+pub fn connect(port: net.Port) -> FrontEnd {
+  FrontEnd { socket: net.connect("127.0.0.1", port), lines: streams.LineReader.new(1 << 20) }
+}
+
+pub fn ask(box: Str, number: Int, text: Str) -> Text { "ask {box} {number} {json.quote(text)}\n" }
+
+// Returns none once the server has closed the connection.
+pub fn FrontEnd.next(edit self) -> Reply? {
+  if not @socket.next_line(edit @lines) { return none }
+  line = @lines.line().utf8_lossy()
+  (head, rest) = line.cut('[')
+  ["suggest", box, digits] = head.words().list() else panic("not a suggestion: {line}")
+  Reply { box, number: digits.to_int() else panic("no number"), suggestions: rest else "" }
+}
+
+pub fn FrontEnd.reply(edit self) -> Reply { @next() else panic("the connection closed early") }
+
+// Runs `check` against a server for these phrases, which then has to stop cleanly.
+pub fn with_server<T, E>(
+  phrases: [Text],
+  memory_limit: Setting,
+  check: fn(net.Port) -> T fails E,
+) -> T {
+  program = Env.get("PROGRAM") else panic("PROGRAM isn't set")
+  port = settings.port("PORT") else panic("PORT isn't set")
+  var file = "", rng = random.new(1)
+  for phrase in phrases { file.add("{1_000_000 / rng.between(1, 100_000)} {phrase}\n") }
+  io.save("phrases.txt", file)
+
+  command = exec.any_program(program, ["--listen", "127.0.0.1:{port}", "--phrases", "phrases.txt"])
+  limit = exec.EnvVar { name: "STET_MEMORY", value: memory_limit }
+  start = exec.Start { output: :pipe, error: :inherit, settings: [limit] }
+  :started(server) = exec.start(command, start) else panic("the server didn't start")
+  if Exec.stream(server, :output)?.next() is none { panic("the server didn't start") }
+  outcome = check(port)
+  if exec.stop(server, :term, 10s) is not :exited(0) { panic("the server didn't stop cleanly") }
+  outcome
+}
