@@ -39,6 +39,7 @@ SPEC.md is a brief, so these are decided here until the owner says otherwise.
 - A reply that was already sent can still arrive after the front end has sent a newer request or a
   `close`. Its number tells which request it's for.
 - A connection may be silent for any time between lines, but only for a minute within one. It's also
-  dropped if it leaves replies unread for a minute.
+  dropped if it leaves replies unread for a minute, once they've filled the network's buffers. Its
+  boxes wait while those are full, and other connections don't.
 - If the front end closes its sending side or sends a bad command, the requests before that are
-  still answered. So are those that were read before a shutdown, for up to two seconds.
+  still answered. So are those that were read before a shutdown, for about three seconds.

@@ -6,11 +6,11 @@ with scenarios
 
 const places = "900 New York\n500 New Delhi\n300 Newark\n800 Paris\n40 Parma\n700 São Paulo\n"
 
-fn with_server(scenario: fn()) {
+fn with_server(scenario: fn(), phrases: Str = places) {
   scenarios.run(
     main,
     settings: ["--listen", "127.0.0.1:8090", "--phrases", "places.txt"],
-    files: [("places.txt", places)],
+    files: [("places.txt", phrases)],
     scenario,
   )
 }
@@ -81,6 +81,88 @@ test "a front end may be silent for hours" {
     expect send("a", [`ask box 5 "x"`]) == ["suggest box 5 []"]
     scenarios.wait(3h, jumps: 10)
     expect send("a", [`ask box 4 "x"`]) == ["refuse box 4 stale"]
+  })
+}
+
+test "a front end may pause within a line for just under a minute, again and again" {
+  with_server(() => {
+    for piece in ["ask b", "ox 1 ", `"x`] {
+      expect write_bytes("a", piece, 1s).bytes().is_empty()
+      scenarios.wait(58s)
+    }
+
+    expect send("a", [`"`]) == ["suggest box 1 []"]
+  })
+}
+
+test "a front end that's silent for a minute within a line is dropped, and only that one" {
+  (unfinished, replies) = each(
+    ("a", ""),
+    ("ask one 1 \"x\"\nask two 1 \"", "suggest one 1 []\n"),
+    ("ask one 1 \"{"x".repeat(5000)}", "refuse one 1 too_long\n"),
+  )
+  with_server(() => {
+    expect send("calm", [`ask box 5 "x"`]) == ["suggest box 5 []"]
+    expect write_bytes("a", unfinished, 1s).bytes() == replies
+    expect not write_bytes("a", "", 58s).is_closed()
+    expect write_bytes("a", "", 3s).is_closed()
+    expect send("calm", [`ask box 4 "x"`]) == ["refuse box 4 stale"]
+  })
+}
+
+test "once a line that was too long has ended, a front end may be silent again" {
+  with_server(() => {
+    expect write_bytes("a", "ask box 5 \"{"x".repeat(5000)}", 1s).bytes()
+      == "refuse box 5 too_long\n"
+    scenarios.wait(58s)
+    expect send("a", [`"`]).is_empty()
+    scenarios.wait(3h, jumps: 10)
+    expect send("a", [`ask box 4 "x"`]) == ["refuse box 4 stale"]
+  })
+}
+
+// The replies to these boxes come to several times the 64 KB that the simulated network holds.
+const unread_boxes = 200
+const long_phrases = ["a", "b", "c", "d", "e"].map(first => "1 {first.repeat(256)}\n").join("")
+
+// Every box asks. This takes only the replies that have arrived already, and doesn't wait for more.
+fn ask_all(connection: Str, number: Int) -> List<u8> {
+  lines = List.filled_by(unread_boxes, box => "ask {box} {number} \"\"\n").join("")
+  copy write_bytes(connection, lines, 0s).bytes()
+}
+
+test "a front end that's slow to read gets every last answer, in order, and holds up no other" {
+  with_server(phrases: long_phrases, () => {
+    var received = List<u8>()
+    for number in 1..=3 {
+      received.extend(ask_all("slow", number))
+      scenarios.wait(19s)
+      expect send("other", ["ask box {number} \"x\""]) == ["suggest box {number} []"]
+    }
+
+    rest = write_bytes("slow", "", 5s)
+    expect rest.bytes().size > 64 << 10  // So the server was still waiting to send.
+    received.extend(rest.bytes())
+
+    var latest = List.filled(unread_boxes, 0)
+    for line in received.utf8_lossy().lines() {
+      ["suggest", box, digits, list] = line.words().list() else panic("not a suggestion")
+      at = box.to_int() else panic("not a box")
+      number = digits.to_int() else panic("not a number")
+      expect number > latest[at] and list.count("phrase") == 5
+      latest[at] = number
+    }
+
+    expect latest.all(number => number == 3)
+  })
+}
+
+test "a front end that leaves its replies unread for a minute is dropped" {
+  with_server(phrases: long_phrases, () => {
+    expect ask_all("deaf", 1).is_empty()
+    scenarios.wait(62s)
+    expect write_bytes("deaf", "", 5s).is_closed()
+    expect send("other", [`ask box 1 "x"`]) == ["suggest box 1 []"]
   })
 }
 

@@ -28,7 +28,9 @@ pub fn Session.receive(edit self, input: [u8]) -> Size fails NotACommand {
 
     if not @is_skipping { @run(protocol.parse_command(line) else fail NotACommand {}) }
     @is_skipping = after is none
-    rest = after else return input.size
+
+    // One byte of an unfinished line is left over, so that the connection still times that line.
+    rest = after else return input.size - min(line.size, 1)
   }
 }
 
