@@ -1,27 +1,10 @@
 // Finds which of a phrase's letters were typed.
 import ./alignments { Mistakes }
 import ./letters
+import ./marking { is_marking }
 
 // A run of marked letters, from `start` up to but not including `end`.
 pub data Run { start: Size, end: Size }
-
-// Whether these are rising positions in `key`, from `start` on, and each has a letter that was
-// typed.
-pub spec fn are_typed(marked: [Size], typed: [Char], key: [Char], start: Int) -> Bool {
-  (every at in marked { start <= at < key.size and typed.has(key[at]) })
-    and every i in 1..marked.size { marked[i - 1] < marked[i] }
-}
-
-// Whether the marks are typed letters, and each mistake leaves out at most one of those.
-pub spec fn is_marking(
-  marked: [Size],
-  typed: [Char],
-  key: [Char],
-  start: Int,
-  mistakes: Int,
-) -> Bool {
-  are_typed(marked, typed, key, start) and typed.size - mistakes <= marked.size <= typed.size
-}
 
 // Returns the positions in `key` of the typed letters, in rising order, or none if no prefix of it
 // is within that many mistakes. Swapped letters count as typed. Where a mistake can be explained in
@@ -44,12 +27,16 @@ fn positions_from(typed: [Char], key: [Char], start: Size, mistakes: Mistakes) -
   }
 
   same = letters.shared_prefix_size(typed, key[start..])
-  marked = List.filled_by(same, i => Size(start + i))
-  if same == typed.size { return marked }
-  if mistakes == 0 { return none }
+  var marked = List.filled_by(same, i => Size(start + i))
+  if same < typed.size {
+    if mistakes == 0 { return none }
 
-  // allow(deep-input): each level uses up one of at most two mistakes
-  marked + try past_mistake(typed[same..], key, start + same, mistakes - 1)
+    // allow(deep-input): each level uses up one of at most two mistakes
+    marked.append(try past_mistake(typed[same..], key, start + same, mistakes - 1))
+  }
+
+  proof marking.after_right_letters(marked, typed, key, start, same, mistakes)
+  marked
 }
 
 // Tries each kind of mistake for the first letter of `typed`. `mistakes` more may follow it.
@@ -82,6 +69,12 @@ pub spec fn covers(runs: [Run], at: Int) -> Bool {
 // Joins the positions that are next to each other.
 pub fn runs(positions: [Size]) -> List<Run> {
   claim every at: Size { covers(result, at) == positions.has(at) }
+  claim every run in result { run.start < run.end }
+
+  // Rising positions give runs that are in order, with a gap between them.
+  claim if every i in 1..positions.size { positions[i - 1] < positions[i] } {
+    every i in 1..result.size { result[i - 1].end < result[i].start }
+  }
 
   var joined = List<Run>()
   for at in positions {
