@@ -2,6 +2,8 @@
 import ./alignments { Mistakes }
 import ./letters
 import ./marking { is_marking }
+import ./readings { fits }
+import ./spelling { is_within }
 
 // A run of marked letters, from `start` up to but not including `end`.
 pub data Run { start: Size, end: Size }
@@ -11,8 +13,13 @@ pub data Run { start: Size, end: Size }
 // several ways, this takes the one that leads to the most marks.
 pub fn positions(typed: [Char], key: [Char], mistakes: Mistakes) -> List<Size>? {
   claim if result is some(marked) { is_marking(marked, typed, key, 0, mistakes) }
+  claim if is_within(typed, key, mistakes) { result is not none }
   claim if typed.is_prefix_of(key) {
     result is some(marked) and marked == range_list(0, typed.size)
+  }
+
+  prove if is_within(typed, key, mistakes) { fits(typed, key, 0, mistakes) } by {
+    readings.every_match_fits(typed, key, mistakes)
   }
 
   positions_from(typed, key, 0, mistakes)
@@ -22,11 +29,13 @@ pub fn positions(typed: [Char], key: [Char], mistakes: Mistakes) -> List<Size>? 
 fn positions_from(typed: [Char], key: [Char], start: Size, mistakes: Mistakes) -> List<Size>? {
   decreases (mistakes, 0)
   claim if result is some(marked) { is_marking(marked, typed, key, start, mistakes) }
+  claim if fits(typed, key, start, mistakes) { result is not none }
   claim if start == 0 and typed.is_prefix_of(key) {
     result is some(marked) and marked == range_list(0, typed.size)
   }
 
   same = letters.shared_prefix_size(typed, key[start..])
+  proof readings.past_right_letters(typed, key, start, same, mistakes)
   var marked = List.filled_by(same, i => Size(start + i))
   if same < typed.size {
     if mistakes == 0 { return none }
@@ -43,9 +52,14 @@ fn positions_from(typed: [Char], key: [Char], start: Size, mistakes: Mistakes) -
 fn past_mistake(typed: [Char], key: [Char], at: Size, mistakes: Mistakes) -> List<Size>? {
   decreases (mistakes, 1)
   claim if result is some(marked) { is_marking(marked, typed, key, at, mistakes + 1) }
+  claim if fits(typed, key, at, mistakes + 1) and key.get(at) != typed[0] { result is not none }
 
   extra = positions_from(typed[1..], key, at, mistakes)
-  if at == key.size { return extra }
+  if at == key.size {
+    proof readings.past_the_end(typed, key, at, mistakes + 1)
+    proof readings.past_the_end(typed[1..], key, at, mistakes)
+    return extra
+  }
 
   wrong = positions_from(typed[1..], key, at + 1, mistakes)
   missing = positions_from(typed, key, at + 1, mistakes)
