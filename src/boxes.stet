@@ -24,7 +24,7 @@ type SearchBox {
 }
 
 pub type Boxes {
-  trie: Frozen<Trie>,
+  pub readonly trie: Frozen<Trie>,
   open: Map<BoxName, SearchBox> = Map(),
   line: Deque<BoxName> = Deque(),  // the boxes that are waiting, in the order of their turns
   room: Room,
@@ -82,7 +82,11 @@ spec fn Boxes.leaves_others(self, before: Boxes, name: BoxName) -> Bool {
   }
 }
 
-pub fn Boxes.new(take trie: Frozen<Trie>, room: Room) -> Boxes { Boxes { trie, room } }
+pub fn Boxes.new(take trie: Frozen<Trie>, room: Room) -> Boxes {
+  claim identical(result.trie, old trie)
+
+  Boxes { trie, room }
+}
 
 pub fn Boxes.has_work(self) -> Bool {
   claim every _, box in @open { result or not box.is_waiting }

@@ -1,28 +1,56 @@
 // The phrases and their index, which every connection reads and none changes.
 import ./letters
+import ./marking { is_marking }
 import ./marks
 import ./protocol { Suggestion }
-import ./ranking { Match }
+import ./ranking { Match, is_match }
 import ./trie { Trie }
 
-pub type Catalog { phrases: List<Text>, pub readonly trie: Frozen<Trie> }
+pub type Catalog { pub readonly phrases: List<Text>, pub readonly trie: Frozen<Trie> }
   // A rank means the same phrase in both.
   claim @trie.keys == @phrases.map(phrase => letters.folded(phrase))
 
+// Whether the runs are in order, have gaps between them, and cover just the marked letters.
+spec fn are_runs_of(runs: [(Size, Size)], marked: [Size]) -> Bool {
+  (every run in runs { run.0 < run.1 })
+    and (every i in 1..runs.size { runs[i - 1].1 < runs[i].0 })
+    and every at: Size {
+      marked.has(at) == any run in runs { run.0 <= at < run.1 }
+    }
+}
+
+// Whether the suggestion has the match's phrase and mistakes, and marks that phrase for that text.
+pub spec fn Catalog.shows(self, suggestion: Suggestion, typed: [Char], found: Match) -> Bool {
+  @phrases.get(found.rank) == suggestion.phrase
+    and suggestion.mistakes == found.mistakes
+    and found.rank < @trie.keys.size
+    and any marked: List<Size> {
+      is_marking(marked, typed, @trie.keys[found.rank], 0, found.mistakes)
+        and are_runs_of(suggestion.marks, marked)
+    }
+}
+
 // `phrases` is in order of rank.
 pub fn Catalog.new(take phrases: List<Text>) -> Catalog {
+  claim result.phrases == old phrases
+
   trie = Frozen.of(Trie.new(phrases.map(phrase => letters.folded(phrase))))
   Catalog { phrases, trie }
 }
 
 // Spells out a match for `typed`, and marks its letters.
 pub fn Catalog.suggestion(self, typed: [Char], found: Match) -> Suggestion {
+  proved require is_match(@trie.keys, typed, found)
+  claim @shows(result, typed, found)
+
+  // A panic here would end every box on the connection. The recursion is six calls deep at most.
+  claim never panics except ["deep recursion"]
+
   phrase = @phrases[found.rank]
   marked = marks.positions(typed, letters.folded(phrase), found.mistakes)
     else panic("the search found that this phrase is within that many mistakes")
-  Suggestion {
-    phrase,
-    mistakes: found.mistakes,
-    marks: marks.runs(marked).map(run => (run.start, run.end)),
-  }
+  proof marking.marks_are_typed(marked, typed, @trie.keys[found.rank], 0, found.mistakes, ' ')
+  runs = marks.runs(marked).map(run => (run.start, run.end))
+  prove are_runs_of(runs, marked)
+  Suggestion { phrase, mistakes: found.mistakes, marks: runs }
 }

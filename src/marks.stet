@@ -27,6 +27,7 @@ pub fn positions(typed: [Char], key: [Char], mistakes: Mistakes) -> List<Size>? 
 
 // `typed` is what remains to be matched against the key's letters from `start` on.
 fn positions_from(typed: [Char], key: [Char], start: Size, mistakes: Mistakes) -> List<Size>? {
+  require start <= key.size
   decreases (mistakes, 0)
   claim if result is some(marked) { is_marking(marked, typed, key, start, mistakes) }
   claim if fits(typed, key, start, mistakes) { result is not none }
@@ -50,6 +51,7 @@ fn positions_from(typed: [Char], key: [Char], start: Size, mistakes: Mistakes) -
 
 // Tries each kind of mistake for the first letter of `typed`. `mistakes` more may follow it.
 fn past_mistake(typed: [Char], key: [Char], at: Size, mistakes: Mistakes) -> List<Size>? {
+  require typed.size > 0, at <= key.size
   decreases (mistakes, 1)
   claim if result is some(marked) { is_marking(marked, typed, key, at, mistakes + 1) }
   claim if fits(typed, key, at, mistakes + 1) and key.get(at) != typed[0] { result is not none }
@@ -82,6 +84,7 @@ pub spec fn covers(runs: [Run], at: Int) -> Bool {
 
 // Joins the positions that are next to each other.
 pub fn runs(positions: [Size]) -> List<Run> {
+  proved require every at in positions { at < Size.max_items() }
   claim every at: Size { covers(result, at) == positions.has(at) }
   claim every run in result { run.start < run.end }
 

@@ -1,13 +1,21 @@
 // Turns one connection's input into its output. Nothing here waits.
-import ./boxes { Boxes, usual_room }
+import ./boxes { Answer, Boxes, usual_room }
 import ./catalog { Catalog }
-import ./protocol { Command, max_line_size }
+import ./protocol { Command, Suggestion, max_line_size }
 
 pub type Session {
   catalog: read Catalog,
   boxes: Boxes,
   output: Text = "",
   is_skipping: Bool = false,  // whether the input is partway through a line that was too long
+}
+  // The boxes search the same phrases that their matches are looked up in.
+  claim @boxes.trie.keys == @catalog.trie.keys
+
+// Whether there's a suggestion for each of the answer's matches, in the same order.
+spec fn shows_all(catalog: Catalog, suggestions: [Suggestion], answer: Answer) -> Bool {
+  suggestions.size == answer.matches.size
+    and every i, found in answer.matches { catalog.shows(suggestions[i], answer.typed, found) }
 }
 
 pub data NotACommand {}
@@ -50,6 +58,21 @@ pub fn Session.is_idle(self) -> Bool { not @has_work() and @output.is_empty() }
 
 pub fn Session.take_turn(edit self, may_borrow: Bool = true) {
   require @has_work()
+
+  // An answer is written at once, after those before it, with its own request and matches.
+  claim Boxes.take_turn.calls.size == 1
+  claim after Boxes.take_turn(_, _) returned some(_) { protocol.suggest_line called }
+  claim before protocol.suggest_line(request, suggestions) {
+    last Boxes.take_turn returned some(answer)
+      and request == answer.request
+      and shows_all(old @catalog, suggestions, answer)
+  }
+
+  claim if last protocol.suggest_line returned line {
+    @output == old @output + line
+  } else {
+    @output == old @output
+  }
 
   answer = @boxes.take_turn(may_borrow) else return
   suggestions = answer.matches.map(found => @catalog.suggestion(answer.typed, found))
