@@ -6,7 +6,7 @@
 import ./letters
 import ./phrases { Rank, no_phrase }
 import ./spelling { aligns, is_within }
-import ./spots { Spot, at_root, distinct, followed, reaches, skipping_one }
+import ./spots { Spot, are_valid, at_root, distinct, followed, reaches, skipping_one }
 import ./trie { Trie }
 
 pub const max_mistakes = 2
@@ -17,7 +17,7 @@ type Row = List<List<Spot>>
 
 // Whether these are just the spots that `typed` leads to with at most that many mistakes.
 spec fn is_cell(trie: Trie, cell_spots: [Spot], typed: [Char], mistakes: Int) -> Bool {
-  every rank: Rank, size: Int {
+  are_valid(trie, cell_spots, mistakes) and every rank: Rank, size: Int {
     reaches(trie, cell_spots, rank, size)
       == (rank < trie.keys.size and aligns(typed, trie.keys[rank], size, mistakes))
   }
@@ -72,6 +72,7 @@ pub fn Alignments.retype(edit self, take typed: List<Char>) {
 
 // Returns how many spots that freed.
 fn shorten(edit row: Row, size: Size) -> Int {
+  proved require spots_in(row) <= Int.max_value()
   claim row == (old row)[..min(size, old row.size)]
   claim 0 <= result == spots_in(old row) - spots_in(row)
 
@@ -132,9 +133,11 @@ pub fn Alignments.extend(edit self, mistakes: Mistakes) {
   prefix = @typed[..at]
   above: [List<Spot>] = if mistakes == 0 { [] } else { @rows[mistakes - 1][..at + 1] }
   next = cell(@trie, prefix, mistakes, @rows[mistakes], above)
-  @spot_count += next.size
+  @spot_count = @spot_count.checked_add(next.size) else too_many_spots()
   @rows[mistakes].push(next)
 }
+
+pub fn too_many_spots() -> never { panic("no memory holds 2^63 spots") }
 
 // Works out the cell for `prefix`, from those before it in its row and those in the row above.
 fn cell(

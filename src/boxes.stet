@@ -10,7 +10,7 @@ pub const max_boxes = 2000
 
 // How many spots of saved work the boxes may keep between turns. Each box has its own room, which
 // no other can take, and may borrow what's left of the spare room.
-pub data Room { own: Size, spare: Size }
+pub data Room { own: u32, spare: u32 }
 
 // A spot has 8 bytes, so these are 32 KB and 128 MB.
 pub const usual_room = Room { own: 4096, spare: 16 << 20 }
@@ -52,7 +52,7 @@ pub proof fn saved_work_is_limited(boxes: Boxes) {
   within_loans(boxes.open.values(), boxes.room.own)
 }
 
-proof fn within_loans(boxes: [SearchBox], own: Size) {
+proof fn within_loans(boxes: [SearchBox], own: u32) {
   require every box in boxes { box.search.spot_count() <= own + box.borrowed }
   claim boxes.sum(box => box.search.spot_count())
     <= boxes.size * own + boxes.sum(box => box.borrowed)

@@ -72,7 +72,7 @@ test "a box is answered when another has all the spare room, which closing gives
   _ = roomy.finish()
   needed = roomy.saved("a")
 
-  var boxes = new_boxes(Room { own: 2, spare: needed - 2 })
+  var boxes = new_boxes(Room { own: 2, spare: u32(needed - 2) })
   _ = boxes.enter("first", 1, "abcabc")
   expect boxes.finish() == ["first 1"]
   _ = boxes.enter("second", 1, "abcabc")

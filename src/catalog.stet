@@ -42,8 +42,6 @@ pub fn Catalog.new(take phrases: List<Text>) -> Catalog {
 pub fn Catalog.suggestion(self, typed: [Char], found: Match) -> Suggestion {
   proved require is_match(@trie.keys, typed, found)
   claim @shows(result, typed, found)
-
-  // A panic here would end every box on the connection. The recursion is six calls deep at most.
   claim never panics except ["deep recursion"]
 
   phrase = @phrases[found.rank]

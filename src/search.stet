@@ -21,6 +21,11 @@ pub type Search {
   claim @mistakes <= allowance(@alignments.typed) + 1
   claim is_best_before(@alignments.trie.keys, @alignments.typed, @taken, @mistakes, 0)
 
+  // Until it's done, it has the whole of each row that it has passed.
+  claim @taken.size == max_matches
+    or @mistakes > allowance(@alignments.typed)
+    or every row in 0..@mistakes { @alignments.missing_cells(row) == 0 }
+
 pub fn Search.new(take trie: Frozen<Trie>, take typed: List<Char>) -> Search {
   claim result.keys() == (old trie).keys and result.typed() == old typed
   claim result.spot_count() == 0
@@ -78,6 +83,7 @@ pub fn Search.take_turn(edit self, room: Size) {
   while not @is_done() {
     // The first step brings it nearer its end, and nothing here undoes that.
     invariant identical(self, old self) or @steps_left() < (old self).steps_left()
+    decreases @steps_left()
 
     @step()
     @alignments.forget_passed(room)
@@ -100,6 +106,7 @@ pub fn Search.step(edit self) {
 // Adds the most popular phrases that have that many mistakes, while there's room.
 fn add_matches(edit taken: List<Match>, alignments: Alignments, mistakes: Mistakes) {
   spec keys = alignments.trie.keys
+  proved require alignments.missing_cells(mistakes) == 0
   proved require is_best_before(keys, alignments.typed, taken, mistakes, 0)
   claim is_best_before(keys, alignments.typed, taken, mistakes + 1, 0)
 

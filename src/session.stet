@@ -1,4 +1,5 @@
 // Turns one connection's input into its output. Nothing here waits.
+import ./alignments
 import ./boxes { Answer, Boxes, usual_room }
 import ./catalog { Catalog }
 import ./protocol { Command, Suggestion, max_line_size }
@@ -27,6 +28,9 @@ pub fn Session.new(catalog: Catalog) -> Session {
 // Carries out each whole line, and returns how many bytes it used. A line that's too long is dealt
 // with as soon as that's known, so the bytes that are left over are never more than a line.
 pub fn Session.receive(edit self, input: [u8]) -> Size fails NotACommand {
+  claim never panics
+  claim terminates
+
   var rest = input
   loop {
     (line, after) = rest.cut('\n')
@@ -58,6 +62,10 @@ pub fn Session.is_idle(self) -> Bool { not @has_work() and @output.is_empty() }
 
 pub fn Session.take_turn(edit self, may_borrow: Bool = true) {
   require @has_work()
+
+  // A panic would end every box on the connection. No recursion goes deeper than a phrase is long.
+  claim never panics except ["deep recursion", alignments.too_many_spots]
+  claim terminates
 
   // An answer is written at once, after those before it, with its own request and matches.
   claim Boxes.take_turn.calls.size == 1

@@ -13,7 +13,13 @@ pub spec fn reaches(trie: Trie, spots: [Spot], rank: Rank, size: Int) -> Bool {
   }
 }
 
+// Whether each spot is at one of the trie's nodes, and skips at most that many letters.
+pub spec fn are_valid(trie: Trie, spots: [Spot], max_skipped: Int) -> Bool {
+  every spot in spots { trie.has(spot.node) and spot.skipped <= max_skipped }
+}
+
 pub fn at_root(trie: Trie) -> List<Spot> {
+  claim are_valid(trie, result, 0)
   claim every rank: Rank, size: Int {
     reaches(trie, result, rank, size) == (rank < trie.keys.size and size == 0)
   }
@@ -32,6 +38,8 @@ pub fn distinct(take spots: List<Spot>) -> List<Spot> {
 }
 
 pub fn skipping_one(spots: [Spot]) -> List<Spot> {
+  proved require every spot in spots { spot.skipped < u8.max_value() }
+
   spots.map(spot => Spot { node: spot.node, skipped: spot.skipped + 1 })
 }
 
@@ -44,6 +52,8 @@ pub spec fn leads_on(trie: Trie, spots: [Spot], letter: Char, rank: Rank, size: 
 
 // Where these spots lead if their next letter is `letter`.
 pub fn followed(trie: Trie, spots: [Spot], letter: Char) -> List<Spot> {
+  proved require every spot in spots { trie.has(spot.node) }
+  claim are_valid(trie, result, 0)
   claim every rank: Rank, size: Int {
     reaches(trie, result, rank, size) == leads_on(trie, spots, letter, rank, size)
   }
@@ -54,7 +64,9 @@ pub fn followed(trie: Trie, spots: [Spot], letter: Char) -> List<Spot> {
 }
 
 fn follow(trie: Trie, spot: Spot, letter: Char, edit found: List<Spot>) {
+  proved require trie.has(spot.node) and are_valid(trie, found, 0)
   decreases spot.skipped
+  claim are_valid(trie, found, 0)
   claim every rank: Rank, size: Int {
     reaches(trie, found, rank, size)
       == (reaches(trie, old found, rank, size) or leads_on(trie, [spot], letter, rank, size))
@@ -80,6 +92,7 @@ fn follow(trie: Trie, spot: Spot, letter: Char, edit found: List<Spot>) {
 
 // Returns the best rank at any of the spots, from `from` on, or else `no_phrase`.
 pub fn best_from(trie: Trie, spots: [Spot], from: Rank) -> Rank {
+  proved require every spot in spots { trie.has(spot.node) }
   claim result == no_phrase
     or (result >= from and any size: Int { reaches(trie, spots, result, size) })
   claim every rank: Rank, size: Int {
