@@ -1,5 +1,6 @@
 // Reads the list of phrases. Each line has a count, a space or a tab, and a phrase.
 import ./letters { max_letters }
+import ./popularity { Entry, Tallies, is_ranking }
 
 // A position in the list of phrases. The most popular has rank 0.
 pub type Rank = u32
@@ -21,11 +22,6 @@ BadLine is Shown {
   fn text(self) -> LogLine { "line {@number} of the phrases is wrong: {@problem.message}" }
 }
 
-data Entry { spelling: Text, count: Int }
-
-// All the lines whose phrases differ only in case, and the most popular of those lines.
-data Tally { total: Int, favorite: Entry }
-
 const separators = ascii_set(" \t")
 
 fn parse_line(line: [u8]) -> Entry {
@@ -37,26 +33,38 @@ fn parse_line(line: [u8]) -> Entry {
   spelling = letters.composed(text[gap..].trim())
   if spelling.is_empty() { fail Problem.no_phrase }
   if spelling.char_count() > max_letters { fail Problem.too_long }
-  Entry { spelling, count }
+  Entry.new(spelling, count)
 }
 
-fn add(edit tallies: Map<List<Char>, Tally>, take entry: Entry) {
-  edit tally =
-    tallies.get_or_insert(letters.folded(entry.spelling), Tally { total: 0, favorite: entry })
-  tally.total = tally.total.checked_add(entry.count) else fail Problem.count_too_high
-  if entry.count > tally.favorite.count { tally.favorite = entry }
+fn entry_on(line: [u8]) -> Entry? {
+  parse_line(line) catch _ { none }
+}
+
+// What each line that isn't blank says, in order.
+spec fn entries_on(lines: [[u8]]) -> [Entry] {
+  last = lines.last() else return []
+  before = entries_on(lines[..lines.size - 1])
+  if last.trim().is_empty() { return before }
+  if entry_on(last) is some(entry) { before + [entry] } else { before }
 }
 
 // Returns the phrases by rank. Those that are equally popular keep the order of the file.
 pub fn parse(file: [u8]) -> List<Text> {
-  var tallies = Map<List<Char>, Tally>(), number = 0
-  for line in (file.strip_prefix("\u{feff}") else file).split('\n') {
-    number += 1
-    if line.trim().is_empty() { continue }
-    add(edit tallies, parse_line(line)) catch problem { fail BadLine { number, problem } }
+  spec lines = (file.strip_prefix("\u{feff}") else file).parts('\n')
+  claim if succeeds {
+    any keys: List<List<Char>> { is_ranking(entries_on(lines), result, keys) }
   }
 
-  var ranked = tallies.values()
-  ranked.sort_by_int(tally => -tally.total)
-  ranked.map(tally => copy tally.favorite.spelling)
+  var tallies = Tallies.new(), number = 0
+  for line in (file.strip_prefix("\u{feff}") else file).split('\n') {
+    invariant 0 <= number <= lines.size and _rest.remaining() == lines[number..]
+    invariant tallies.entries == entries_on(lines[..number])
+
+    number += 1
+    if line.trim().is_empty() { continue }
+    entry = parse_line(line) catch problem { fail BadLine { number, problem } }
+    if not tallies.add(entry) { fail BadLine { number, problem: :count_too_high } }
+  }
+
+  tallies.ranked()
 }
