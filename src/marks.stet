@@ -57,11 +57,7 @@ fn past_mistake(typed: [Char], key: [Char], at: Size, mistakes: Mistakes) -> Lis
   claim if fits(typed, key, at, mistakes + 1) and key.get(at) != typed[0] { result is not none }
 
   extra = positions_from(typed[1..], key, at, mistakes)
-  if at == key.size {
-    proof readings.past_the_end(typed, key, at, mistakes + 1)
-    proof readings.past_the_end(typed[1..], key, at, mistakes)
-    return extra
-  }
+  if at == key.size { return extra }
 
   wrong = positions_from(typed[1..], key, at + 1, mistakes)
   missing = positions_from(typed, key, at + 1, mistakes)

@@ -77,11 +77,7 @@ proof fn without_key_letter(typed: [Char], key: [Char], at: Int, mistakes: Int) 
 
   if typed.size == 0 { return }
   more_mistakes(typed[1..], key, at + 1, mistakes - 1, mistakes)
-  more_mistakes(typed, key, at + 1, mistakes - 1, mistakes + 1)
   without_key_letter(typed[1..], key, at, mistakes - 1)
-  if typed.size > 1 {
-    more_mistakes(typed[2..], key, at + 2, mistakes - 1, mistakes)
-  }
 }
 
 // So does passing over a typed letter.
@@ -91,12 +87,7 @@ proof fn without_typed_letter(typed: [Char], key: [Char], at: Int, mistakes: Int
   claim if fits(typed, key, at, mistakes) { fits(typed[1..], key, at, mistakes + 1) }
 
   if mistakes <= 0 { return }
-  more_mistakes(typed[1..], key, at + 1, mistakes - 1, mistakes)
-  more_mistakes(typed[1..], key, at, mistakes - 1, mistakes + 1)
   without_typed_letter(typed, key, at + 1, mistakes - 1)
-  if typed.size > 1 {
-    more_mistakes(typed[2..], key, at + 2, mistakes - 1, mistakes + 1)
-  }
 }
 
 // It never helps to count a mistake where the letters are the same.
@@ -106,25 +97,7 @@ pub proof fn past_right_letters(typed: [Char], key: [Char], at: Int, same: Int, 
   claim if fits(typed, key, at, mistakes) { fits(typed[same..], key, at + same, mistakes) }
 
   if same == 0 { return }
-  more_mistakes(typed[1..], key, at + 1, mistakes - 1, mistakes)
   without_key_letter(typed[1..], key, at, mistakes - 1)
   without_typed_letter(typed, key, at + 1, mistakes - 1)
-  if typed.size > 1 {
-    more_mistakes(typed[2..], key, at + 2, mistakes - 1, mistakes)
-  }
-
-  prove if fits(typed, key, at, mistakes) { fits(typed[1..], key, at + 1, mistakes) }
   past_right_letters(typed[1..], key, at + 1, same - 1, mistakes)
-}
-
-// Past the key's end, every letter is a mistake.
-pub proof fn past_the_end(typed: [Char], key: [Char], at: Int, mistakes: Int) {
-  require at >= key.size
-  decreases (typed.size, max(mistakes, 0))
-  claim fits(typed, key, at, mistakes) == (typed.size <= mistakes)
-
-  if typed.size == 0 or mistakes <= 0 { return }
-  past_the_end(typed[1..], key, at + 1, mistakes - 1)
-  past_the_end(typed[1..], key, at, mistakes - 1)
-  past_the_end(typed, key, at + 1, mistakes - 1)
 }
