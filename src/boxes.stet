@@ -27,7 +27,7 @@ pub type Boxes {
   pub readonly trie: Frozen<Trie>,
   open: Map<BoxName, SearchBox> = Map(),
   line: Deque<BoxName> = Deque(),  // the boxes that are waiting, in the order of their turns
-  room: Room,
+  pub readonly room: Room,
   lent: Size = 0,
 }
   claim @open.size <= max_boxes
@@ -83,7 +83,7 @@ spec fn Boxes.leaves_others(self, before: Boxes, name: BoxName) -> Bool {
 }
 
 pub fn Boxes.new(take trie: Frozen<Trie>, room: Room) -> Boxes {
-  claim identical(result.trie, old trie)
+  claim identical(result.trie, old trie) and result.room == room
 
   Boxes { trie, room }
 }

@@ -84,6 +84,15 @@ test "a box is answered when another has all the spare room, which closing gives
   expect boxes.finish() == ["second 2"] and boxes.saved("second") == needed
 }
 
+test "every box keeps the work that fits its own room, whatever the others have borrowed" {
+  var boxes = new_boxes(Room { own: 3, spare: each(0, 10, 1000) })
+  may_borrow = each(true, false)
+  for box in ["a", "b", "c"] { _ = boxes.enter(box, 1, "abcabc") }
+  _ = boxes.enter("small", 1, "ab")  // This has a spot for each of its three prefixes.
+  while boxes.has_work() { _ = boxes.take_turn(may_borrow) }
+  expect boxes.saved("small") == 3
+}
+
 test "while it may not borrow, a box gives back what it had" {
   var boxes = new_boxes(Room { own: 2, spare: 1000 })
   _ = boxes.enter("a", 1, "abcabc")

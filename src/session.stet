@@ -12,6 +12,7 @@ pub type Session {
 }
   // The boxes search the same phrases that their matches are looked up in.
   claim @boxes.trie.keys == @catalog.trie.keys
+  claim @boxes.room == usual_room
 
 // Whether there's a suggestion for each of the answer's matches, in the same order.
 spec fn shows_all(catalog: Catalog, suggestions: [Suggestion], answer: Answer) -> Bool {
