@@ -20,7 +20,8 @@ SPEC.md is a brief, so these are decided here until the owner says otherwise.
    searched for any further.
 5. Nothing that's typed in another box changes or cancels my suggestions, or takes my turn.
 6. My last keystroke is always answered.
-7. Only letters that I typed are marked.
+7. Only letters that I typed are marked, in the part that matched, and no more often than I typed
+   them.
 
 ## Other rules
 - Lines whose phrases differ only in case, or in how an accent is encoded, are one phrase. Their
