@@ -1,0 +1,26 @@
+// As many front ends as the server admits, each with as many boxes as it may have, and each box
+// with the longest text. The searches are cheap, but there's no memory to keep them all.
+import ./support/front_end { ask, connect, with_server }
+
+const memory_limit: Setting = "600M"
+const admitted = 18
+const max_boxes = 2000
+
+fn main() {
+  stem = "z".repeat(255)
+  with_server(["a", "b", "c", "d", "e"].map(last => stem + last), memory_limit, port => {
+    var fronts = List.filled_by(admitted, _ => connect(port))
+    for edit front in fronts {
+      for i in 0..max_boxes { front.socket.add(ask(i.zero_pad(64), 1, stem + "z")) }
+      for _ in 0..max_boxes {
+        if front.reply().suggestions.count("phrase") != 5 { panic("a box got the wrong list") }
+      }
+    }
+
+    // None was ended while it was idle, to make room for a later one.
+    for edit front in fronts {
+      front.socket.add(ask(0.zero_pad(64), 2, ""))
+      if front.reply().number != 2 { panic("a box got the wrong reply") }
+    }
+  })
+}
