@@ -38,6 +38,8 @@ spec fn spots_in(row: [List<Spot>]) -> Int {
   row.sum(cell_spots => cell_spots.size)
 }
 
+spec fn bytes_in(row: [List<Spot>]) -> Int { 24 * row.size + 8 * spots_in(row) }
+
 pub type Alignments {
   pub readonly trie: Frozen<Trie>,
   pub readonly typed: List<Char>,
@@ -50,6 +52,9 @@ pub type Alignments {
     and every mistakes, row in @rows { is_row(@trie, row, @typed, mistakes, @forgotten) }
   claim @forgotten == 0 or every row in @rows { @forgotten + needed_columns <= row.size }
   claim @spot_count == spots_in(@rows[0]) + spots_in(@rows[1]) + spots_in(@rows[2])
+
+  // The count, at 8 bytes a spot, covers all that's kept. Even an empty cell has 24 bytes.
+  claim 8 * @spot_count >= bytes_in(@rows[0]) + bytes_in(@rows[1]) + bytes_in(@rows[2])
 
 pub fn Alignments.new(take trie: Frozen<Trie>, take typed: List<Char>) -> Alignments {
   claim identical(result.trie, old trie) and result.typed == old typed and result.spot_count == 0

@@ -15,6 +15,10 @@ pub data Room { own: u32, spare: u32 }
 // A spot has 8 bytes, so these are 32 KB and 128 MB.
 pub const usual_room = Room { own: 4096, spare: 16 << 20 }
 
+// How much memory the server has left. While it's low nothing is lent, and once it's exhausted even
+// a box's own room is withheld.
+pub type Memory = ample | low | exhausted
+
 type SearchBox {
   newest: RequestNumber,
   is_waiting: Bool = false,
@@ -162,7 +166,7 @@ pub fn Boxes.close(edit self, name: BoxName) {
 }
 
 // Gives the first box in line a turn. Returns its answer if that finished its search.
-pub fn Boxes.take_turn(edit self, may_borrow: Bool = true) -> Answer? {
+pub fn Boxes.take_turn(edit self, memory: Memory = :ample) -> Answer? {
   require @has_work()
   spec before = old self
   spec first = before.line.items()[0]
@@ -190,12 +194,13 @@ pub fn Boxes.take_turn(edit self, may_borrow: Bool = true) -> Answer? {
       and @open[first].search.steps_left() < before.open[first].search.steps_left()
   }
 
-  claim may_borrow or @open[first].search.spot_count() <= @room.own
+  claim if memory is :low { @open[first].search.spot_count() <= @room.own }
+  claim if memory is :exhausted { @open[first].search.spot_count() == 0 }
 
   name = @line.pop_front() else panic("a box is waiting")
   edit box = @open[name]
   lent_to_others = @lent - box.borrowed
-  spare = if may_borrow { @room.spare - lent_to_others } else { 0 }
+  spare = if memory is :ample { @room.spare - lent_to_others } else { 0 }
   box.search.take_turn(@room.own + spare)
   box.borrowed = max(box.search.spot_count() - @room.own, 0)
   @lent = lent_to_others + box.borrowed

@@ -86,10 +86,10 @@ test "a box is answered when another has all the spare room, which closing gives
 
 test "every box keeps the work that fits its own room, whatever the others have borrowed" {
   var boxes = new_boxes(Room { own: 3, spare: each(0, 10, 1000) })
-  may_borrow = each(true, false)
+  memory = each(Memory.ample, Memory.low)
   for box in ["a", "b", "c"] { _ = boxes.enter(box, 1, "abcabc") }
   _ = boxes.enter("small", 1, "ab")  // This has a spot for each of its three prefixes.
-  while boxes.has_work() { _ = boxes.take_turn(may_borrow) }
+  while boxes.has_work() { _ = boxes.take_turn(memory) }
   expect boxes.saved("small") == 3
 }
 
@@ -98,7 +98,7 @@ test "while it may not borrow, a box gives back what it had" {
   _ = boxes.enter("a", 1, "abcabc")
   expect boxes.finish() == ["a 1"] and boxes.lent > 0
   _ = boxes.enter("a", 2, "abcabca")
-  while boxes.has_work() { _ = boxes.take_turn(may_borrow: false) }
+  while boxes.has_work() { _ = boxes.take_turn(:low) }
   expect boxes.lent == 0
 }
 

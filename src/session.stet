@@ -1,6 +1,6 @@
 // Turns one connection's input into its output. Nothing here waits.
 import ./alignments
-import ./boxes { Answer, Boxes, usual_room }
+import ./boxes { Answer, Boxes, Memory, usual_room }
 import ./catalog { Catalog }
 import ./protocol { Command, Suggestion, max_line_size }
 
@@ -61,7 +61,7 @@ pub fn Session.has_work(self) -> Bool { @boxes.has_work() }
 
 pub fn Session.is_idle(self) -> Bool { not @has_work() and @output.is_empty() }
 
-pub fn Session.take_turn(edit self, may_borrow: Bool = true) {
+pub fn Session.take_turn(edit self, memory: Memory = :ample) {
   require @has_work()
 
   // A panic would end every box on the connection. No recursion goes deeper than a phrase is long.
@@ -83,7 +83,7 @@ pub fn Session.take_turn(edit self, may_borrow: Bool = true) {
     @output == old @output
   }
 
-  answer = @boxes.take_turn(may_borrow) else return
+  answer = @boxes.take_turn(memory) else return
   suggestions = answer.matches.map(found => @catalog.suggestion(answer.typed, found))
   @output.add(protocol.suggest_line(answer.request, suggestions))
 }

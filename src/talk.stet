@@ -4,7 +4,7 @@ import net
 import runtime
 import tasks
 import server/listener { Connection, EndReason }
-import ./boxes { max_boxes, usual_room }
+import ./boxes { Memory, max_boxes, usual_room }
 import ./catalog { Catalog }
 import ./session { NotACommand, Session }
 
@@ -69,10 +69,10 @@ fn read_more(edit connection: Connection, patience: Duration) -> Bool fails EndR
 
 fn search_and_reply(edit connection: Connection, edit session: Session) fails EndReason {
   deadline = Clock.monotonic() + spell_time
-  may_borrow = has_spare_memory()
+  memory: Memory = if has_spare_memory() { :ample } else { :low }
   for _ in 0..spell_turns {
     if not session.has_work() { break }
-    session.take_turn(may_borrow)
+    session.take_turn(memory)
     if Clock.monotonic() >= deadline { break }
   }
 
