@@ -34,9 +34,10 @@ SPEC.md is a brief, so these are decided here until the owner says otherwise.
   the most popular phrases.
 - Both letters of a swapped pair are marked, and the pair can't have another mistake in it.
 - Each box may keep 32 KB of work for its next keystroke, and a connection's boxes may borrow 128 MB
-  more between them, while the server has used under half of its memory. A box that needs more than
-  it can get has a longer turn, until it's past the costly letters or finished, and may have to
-  repeat that work later. Its suggestions are the same.
+  more between them, while the server has used under 45% of its memory. From 55%, a box that has a
+  turn keeps nothing. An idle box keeps what it has until it's asked again or closed.
+- A box that needs more room than it can get has a longer turn, until it's past the costly letters
+  or finished, and may have to repeat that work later. Its suggestions are the same.
 - A reply that was already sent can still arrive after the front end has sent a newer request or a
   `close`. Its number tells which request it's for.
 - A connection may be silent for any time between lines, but only for a minute within one. It's also

@@ -32,74 +32,76 @@ spec fn is_row(trie: Trie, row: [List<Spot>], typed: [Char], mistakes: Int, from
 // A new cell is worked out from this many of the columns before it.
 const needed_columns = 2
 
-spec fn spots_in(row: [List<Spot>]) -> Int {
+// Saved work is measured in spots, of 8 bytes each. Even an empty cell takes this many.
+const cell_overhead = 3
+
+spec fn size_of(row: [List<Spot>]) -> Int {
   claim result >= 0
 
-  row.sum(cell_spots => cell_spots.size)
+  row.sum(cell_spots => cell_overhead + cell_spots.size)
 }
-
-spec fn bytes_in(row: [List<Spot>]) -> Int { 24 * row.size + 8 * spots_in(row) }
 
 pub type Alignments {
   pub readonly trie: Frozen<Trie>,
   pub readonly typed: List<Char>,
   rows: List<Row>,
   forgotten: Size = 0,  // The cells of this many columns have been emptied, to save memory.
-  pub readonly spot_count: Int = 0,
+  pub readonly saved_size: Int = 0,
 }
   // No cell is ever out of date, whatever was typed before.
   claim @rows.size == max_mistakes + 1
     and every mistakes, row in @rows { is_row(@trie, row, @typed, mistakes, @forgotten) }
   claim @forgotten == 0 or every row in @rows { @forgotten + needed_columns <= row.size }
-  claim @spot_count == spots_in(@rows[0]) + spots_in(@rows[1]) + spots_in(@rows[2])
-
-  // The count, at 8 bytes a spot, covers all that's kept. Even an empty cell has 24 bytes.
-  claim 8 * @spot_count >= bytes_in(@rows[0]) + bytes_in(@rows[1]) + bytes_in(@rows[2])
+  claim @saved_size == size_of(@rows[0]) + size_of(@rows[1]) + size_of(@rows[2])
 
 pub fn Alignments.new(take trie: Frozen<Trie>, take typed: List<Char>) -> Alignments {
-  claim identical(result.trie, old trie) and result.typed == old typed and result.spot_count == 0
+  claim identical(result.trie, old trie) and result.typed == old typed and result.saved_size == 0
 
   Alignments { trie, typed, rows: List.filled(max_mistakes + 1, Row()) }
 }
 
 // Changes the text. A cell depends only on its own prefix, so those that both texts share are kept.
 pub fn Alignments.retype(edit self, take typed: List<Char>) {
-  claim identical(@trie, old @trie) and @typed == old typed and @spot_count <= old @spot_count
+  claim identical(@trie, old @trie) and @typed == old typed and @saved_size <= old @saved_size
 
   shared = letters.shared_prefix_size(@typed, typed)
   if @forgotten > 0 and shared + 1 < @forgotten + needed_columns { @forget_all() }
 
   // The cells that are kept are for the same prefixes as before.
   prove every i in 0..=shared { @typed[..i] == typed[..i] }
-  for edit row in @rows { @spot_count -= shorten(edit row, shared + 1) }
+  for edit row in @rows { @saved_size -= shorten(edit row, shared + 1) }
   @typed = typed
 }
 
-// Returns how many spots that freed.
+// Returns how much room that freed.
 fn shorten(edit row: Row, size: Size) -> Int {
-  proved require spots_in(row) <= Int.max_value()
+  proved require size_of(row) <= Int.max_value()
   claim row == (old row)[..min(size, old row.size)]
-  claim 0 <= result == spots_in(old row) - spots_in(row)
+  claim 0 <= result == size_of(old row) - size_of(row)
 
-  freed = row[min(size, row.size)..].sum(cell_spots => cell_spots.size)
+  if row.size <= size { return 0 }
+  freed = row[size..].sum(cell_spots => cell_overhead + cell_spots.size)
   row.truncate(size)
+  row.shrink_to_fit()
   freed
 }
 
 pub fn Alignments.forget_all(edit self) {
-  claim identical(@trie, old @trie) and @typed == old @typed and @spot_count == 0
+  claim identical(@trie, old @trie) and @typed == old @typed and @saved_size == 0
 
   self = Alignments.new(@trie, @typed)
 }
 
-// Empties the first columns until at most `room` spots are left, or the rest are all needed. The
+// Empties the first columns until what's left fits in `room`, or the rest are all needed. The
 // first columns are usually by far the largest, and only a change near the start would use them.
 pub fn Alignments.forget_passed(edit self, room: Size) {
   claim identical(@trie, old @trie) and @typed == old @typed
   claim every row: Mistakes { @missing_cells(row) == (old self).missing_cells(row) }
 
-  while @spot_count > room and @rows.all(row => @forgotten + needed_columns < row.size) {
-    for edit row in @rows { @spot_count -= replace(edit row[@forgotten], []).size }
+  while @saved_size > room and @rows.all(row => @forgotten + needed_columns < row.size) {
+    decreases @rows[0].size - @forgotten
+
+    for edit row in @rows { @saved_size -= replace(edit row[@forgotten], []).size }
     @forgotten += 1
   }
 }
@@ -138,7 +140,7 @@ pub fn Alignments.extend(edit self, mistakes: Mistakes) {
   prefix = @typed[..at]
   above: [List<Spot>] = if mistakes == 0 { [] } else { @rows[mistakes - 1][..at + 1] }
   next = cell(@trie, prefix, mistakes, @rows[mistakes], above)
-  @spot_count = @spot_count.checked_add(next.size) else too_many_spots()
+  @saved_size = @saved_size.checked_add(cell_overhead + next.size) else too_many_spots()
   @rows[mistakes].push(next)
 }
 

@@ -44,21 +44,21 @@ pub type Boxes {
       and box.last_answered <= box.newest
       and if box.is_waiting { box.last_answered < box.newest and not box.search.is_done() }
   }
-  claim every _, box in @open { box.search.spot_count() <= @room.own + box.borrowed }
+  claim every _, box in @open { box.search.saved_size() <= @room.own + box.borrowed }
   claim @lent == @open.values().sum(box => box.borrowed) and @lent <= @room.spare
   claim every method { @room == old @room }
 
 // Whatever is typed, all the boxes' saved work together has a fixed limit.
 pub proof fn saved_work_is_limited(boxes: Boxes) {
-  claim boxes.open.values().sum(box => box.search.spot_count())
+  claim boxes.open.values().sum(box => box.search.saved_size())
     <= max_boxes * boxes.room.own + boxes.room.spare
 
   within_loans(boxes.open.values(), boxes.room.own)
 }
 
 proof fn within_loans(boxes: [SearchBox], own: u32) {
-  require every box in boxes { box.search.spot_count() <= own + box.borrowed }
-  claim boxes.sum(box => box.search.spot_count())
+  require every box in boxes { box.search.saved_size() <= own + box.borrowed }
+  claim boxes.sum(box => box.search.saved_size())
     <= boxes.size * own + boxes.sum(box => box.borrowed)
 
   if boxes.size > 0 { within_loans(boxes[..boxes.size - 1], own) }
@@ -194,15 +194,20 @@ pub fn Boxes.take_turn(edit self, memory: Memory = :ample) -> Answer? {
       and @open[first].search.steps_left() < before.open[first].search.steps_left()
   }
 
-  claim if memory is :low { @open[first].search.spot_count() <= @room.own }
-  claim if memory is :exhausted { @open[first].search.spot_count() == 0 }
+  claim if memory is :low { @open[first].search.saved_size() <= @room.own }
+  claim if memory is :exhausted { @open[first].search.saved_size() == 0 }
 
   name = @line.pop_front() else panic("a box is waiting")
   edit box = @open[name]
   lent_to_others = @lent - box.borrowed
-  spare = if memory is :ample { @room.spare - lent_to_others } else { 0 }
-  box.search.take_turn(@room.own + spare)
-  box.borrowed = max(box.search.spot_count() - @room.own, 0)
+  room = match memory {
+    :ample => @room.own + (@room.spare - lent_to_others)
+    :low => @room.own
+    :exhausted => 0
+  }
+
+  box.search.take_turn(room)
+  box.borrowed = max(box.search.saved_size() - @room.own, 0)
   @lent = lent_to_others + box.borrowed
   if not box.search.is_done() {
     @line.push_back(name)

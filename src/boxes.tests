@@ -10,10 +10,10 @@ fn Boxes.enter(edit self, box: Str, number: Int, text: Str) -> Refusal? {
 }
 
 // Takes turns until no box is waiting, and returns the requests in the order of their answers.
-fn Boxes.finish(edit self) -> List<Text> {
+fn Boxes.finish(edit self, memory: Memory = :ample) -> List<Text> {
   var answered = List<Text>()
   while @has_work() {
-    if @take_turn() is some(answer) {
+    if @take_turn(memory) is some(answer) {
       answered.push("{answer.request.box} {answer.request.number}")
     }
   }
@@ -64,7 +64,7 @@ test "when there are too many boxes, the open ones still work, and closing one m
   expect boxes.finish().size == max_boxes
 }
 
-fn Boxes.saved(self, name: Str) -> Int { @open[name].search.spot_count() }
+fn Boxes.saved(self, name: Str) -> Int { @open[name].search.saved_size() }
 
 test "a box is answered when another has all the spare room, which closing gives back" {
   var roomy = new_boxes()
@@ -85,12 +85,12 @@ test "a box is answered when another has all the spare room, which closing gives
 }
 
 test "every box keeps the work that fits its own room, whatever the others have borrowed" {
-  var boxes = new_boxes(Room { own: 3, spare: each(0, 10, 1000) })
+  var boxes = new_boxes(Room { own: 12, spare: each(0, 10, 1000) })
   memory = each(Memory.ample, Memory.low)
   for box in ["a", "b", "c"] { _ = boxes.enter(box, 1, "abcabc") }
-  _ = boxes.enter("small", 1, "ab")  // This has a spot for each of its three prefixes.
+  _ = boxes.enter("small", 1, "ab")  // This has a cell of one spot for each of its three prefixes.
   while boxes.has_work() { _ = boxes.take_turn(memory) }
-  expect boxes.saved("small") == 3
+  expect boxes.saved("small") == 12
 }
 
 test "while it may not borrow, a box gives back what it had" {
@@ -100,6 +100,14 @@ test "while it may not borrow, a box gives back what it had" {
   _ = boxes.enter("a", 2, "abcabca")
   while boxes.has_work() { _ = boxes.take_turn(:low) }
   expect boxes.lent == 0
+}
+
+test "while memory is exhausted, a box is answered and keeps nothing" {
+  var boxes = new_boxes()
+  _ = boxes.enter("a", 1, "abcabc")
+  expect boxes.finish() == ["a 1"] and boxes.saved("a") > 0
+  _ = boxes.enter("a", 2, each("", "abcabca", "xxxxxxxx"))
+  expect boxes.finish(:exhausted) == ["a 2"] and boxes.saved("a") == 0
 }
 
 type Name = left | middle | right
@@ -136,7 +144,7 @@ test "however boxes interleave, just each one's newest request is answered, once
   events: List<Event>,
   tight: (u8, u8)?,
 ) {
-  room = tight.map(((own, spare)) => Room { own: own % 16, spare: spare % 64 }) else usual_room
+  room = tight.map(((own, spare)) => Room { own: own % 64, spare }) else usual_room
   var boxes = new_boxes(room), ledger = Ledger {}
   for event in events {
     match event {

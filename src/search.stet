@@ -28,7 +28,7 @@ pub type Search {
 
 pub fn Search.new(take trie: Frozen<Trie>, take typed: List<Char>) -> Search {
   claim result.keys() == (old trie).keys and result.typed() == old typed
-  claim result.spot_count() == 0
+  claim result.saved_size() == 0
 
   Search { alignments: Alignments.new(trie, typed) }
 }
@@ -36,7 +36,7 @@ pub fn Search.new(take trie: Frozen<Trie>, take typed: List<Char>) -> Search {
 // Drops the search for the old text, finished or not, and keeps the work that the new one can use.
 pub fn Search.retype(edit self, take typed: List<Char>) {
   claim @keys() == (old self).keys() and @typed() == old typed and not @is_done()
-  claim @spot_count() <= (old self).spot_count()
+  claim @saved_size() <= (old self).saved_size()
 
   @alignments.retype(typed)
   @mistakes = 0
@@ -47,8 +47,8 @@ pub spec fn Search.keys(self) -> [List<Char>] { @alignments.trie.keys }
 
 pub fn Search.typed(self) -> [Char] { @alignments.typed }
 
-// The size of the work that it has saved.
-pub fn Search.spot_count(self) -> Int { @alignments.spot_count }
+// The size of the work that it has saved, in spots.
+pub fn Search.saved_size(self) -> Int { @alignments.saved_size }
 
 pub fn Search.is_done(self) -> Bool {
   @taken.size == max_matches or @mistakes > allowed_mistakes(@typed().size)
@@ -78,7 +78,7 @@ pub fn Search.take_turn(edit self, room: Size) {
   require not @is_done()
   claim @keys() == (old self).keys() and @typed() == (old self).typed()
   claim @is_done() or @steps_left() < (old self).steps_left()
-  claim @spot_count() <= room
+  claim @saved_size() <= room
 
   while not @is_done() {
     // The first step brings it nearer its end, and nothing here undoes that.
@@ -87,7 +87,7 @@ pub fn Search.take_turn(edit self, room: Size) {
 
     @step()
     @alignments.forget_passed(room)
-    if @spot_count() <= room { return }
+    if @saved_size() <= room { return }
   }
 
   @alignments.forget_all()

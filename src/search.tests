@@ -107,14 +107,17 @@ test "with little room, and any edits, a search stays within it and finds the sa
     search.retype(typed)
     for _ in 0..turns % 32 {
       if search.is_done() { break }
-      search.take_turn(room % 32)
-      expect search.spot_count() <= room % 32
+      search.take_turn(room)
+      expect search.saved_size() <= room
     }
 
     var finished = copy search
     expect finished.finish() == model.best(keys, typed)
   }
 }
+
+// What the search below keeps besides its spots: three rows of eight cells.
+const empty_cells = 3 * 8 * 3
 
 // Returns a finished search that has kept at most `room` spots. Its first cells have hundreds.
 fn crowded_search(room: Size) -> (List<List<Char>>, Search) {
@@ -125,7 +128,7 @@ fn crowded_search(room: Size) -> (List<List<Char>>, Search) {
 }
 
 test "a change at any letter finds the best list, however many columns were forgotten" {
-  (keys, search) = crowded_search(each(0, 30, 100, 200, 300, 1000))
+  (keys, search) = crowded_search(each(0, 30, 100, 200, 300, 1000) + each(0, empty_cells))
   for kept in 0..=7 {
     typed = search.typed()[..kept] + "xyababa".char_list()[kept..]
     var changed = copy search
@@ -135,8 +138,8 @@ test "a change at any letter finds the best list, however many columns were forg
 }
 
 test "a search that's short of room keeps its last columns for the next keystroke" {
-  expect crowded_search(10_000).1.spot_count() > 300
-  var search = crowded_search(30).1
+  expect crowded_search(10_000).1.saved_size() > 300 + empty_cells
+  var search = crowded_search(30 + empty_cells).1
   expect search.count_steps("xyabwbcd") == 3 * (1 + 1)
 }
 

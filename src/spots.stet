@@ -33,7 +33,7 @@ pub fn distinct(take spots: List<Spot>) -> List<Spot> {
 
   spots.sort_by_int(spot => Int(spot.node) * 256 + spot.skipped)
   spots.dedup()
-  spots.shrink_to_fit()  // The limits on memory count only the spots.
+  spots.shrink_to_fit()  // The limits on memory don't count unused capacity.
   spots
 }
 

@@ -69,7 +69,7 @@ fn read_more(edit connection: Connection, patience: Duration) -> Bool fails EndR
 
 fn search_and_reply(edit connection: Connection, edit session: Session) fails EndReason {
   deadline = Clock.monotonic() + spell_time
-  memory: Memory = if has_spare_memory() { :ample } else { :low }
+  memory = memory_left()
   for _ in 0..spell_turns {
     if not session.has_work() { break }
     session.take_turn(memory)
@@ -83,12 +83,13 @@ fn search_and_reply(edit connection: Connection, edit session: Session) fails En
   if not tasks.yield_now() { fail EndReason.aborted }
 }
 
-// Many connections' spare room can add up to more than the process has. At three quarters of its
-// limit it ends the larger connections, so this stops well before that.
-fn has_spare_memory() -> Bool {
-  limit = runtime.read(:memory_limit) else return true
-  used = runtime.read(:memory) else return true
-  used < limit / 2
+// Many connections' saved work can add up to more than the process has. It begins to end the larger
+// connections at about two thirds of its limit. This stops soon enough to leave room for the boxes
+// themselves, of all the connections that the listener admits.
+fn memory_left() -> Memory {
+  limit = runtime.read(:memory_limit) else return :ample
+  used = runtime.read(:memory) else return :ample
+  if used < limit / 100 * 45 { :ample } else if used < limit / 100 * 55 { :low } else { :exhausted }
 }
 
 pub fn send_goodbye(socket: net.Conn, reason: EndReason) {
