@@ -21,8 +21,8 @@ fn Boxes.finish(edit self, memory: Memory = :ample) -> List<Text> {
   answered
 }
 
-test "a newer request replaces one that's partway through" {
-  var boxes = new_boxes()
+test "a newer request replaces one that's partway through, even if it's short of room" {
+  var boxes = new_boxes(each(usual_room, Room { own: 2, spare: 0 }))
   expect boxes.enter("a", 1, "abcab") is none
   expect boxes.take_turn() is none
   expect boxes.enter("a", 2, "abcabc") is none

@@ -1,0 +1,46 @@
+// Searches that take long, and need more room than a box can get. Every phrase is two letters and
+// then a run of a's, so a text of a's is two mistakes away from all of them to its end.
+import net
+import tasks
+import ./support/front_end { ask, connect, with_server }
+
+fn letter(index: Int) -> Char { Char.of(u32(Int('一') + index)) else panic("not a letter") }
+
+fn phrases(alphabet_size: Size, ending: Str) -> List<Text> {
+  List.filled_by(
+    alphabet_size * alphabet_size,
+    i => "{letter(i / alphabet_size)}{letter(i % alphabet_size)}{ending}",
+  )
+}
+
+fn check_replacing(port: net.Port, text: Str) {
+  var front = connect(port), other = connect(port)
+  front.socket.add(ask("borrows-everything", 1, text))
+  _ = front.reply()
+
+  // This would take most of a second. Another connection is served, and it's replaced, before then.
+  front.socket.add(ask("slow", 1, text))
+  _ = tasks.sleep(30ms)
+
+  other.socket.add(ask("0", 1, ""))
+  _ = other.reply()
+  front.socket.add(ask("slow", 2, ""))
+  if front.reply().number != 2 { panic("a search ran to its end, and nothing else was read") }
+}
+
+// There's memory for a few of these searches at a time, and not for one on every connection.
+fn check_all_at_once(port: net.Port, text: Str) {
+  var fronts = List.filled_by(18, _ => connect(port))
+  tasks.each(edit fronts, (_, front) => {
+    front.socket.add(ask("0", 1, text))
+    if front.reply().suggestions.count("phrase") != 5 { panic("a box got the wrong list") }
+  })
+}
+
+fn main() {
+  short = "a".repeat(8)
+  with_server(phrases(600, short), "600M", port => check_all_at_once(port, short))
+
+  long = "a".repeat(254)
+  with_server(phrases(350, long), "4G", port => check_replacing(port, long))
+}
