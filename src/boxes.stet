@@ -174,6 +174,9 @@ pub fn Boxes.take_turn(edit self, memory: Memory = :ample) -> Answer? {
   claim @open.has(first) and @open[first].newest == before.open[first].newest
   claim @line.items() == before.line.items()[1..] + if result is none { [first] } else { [] }
 
+  // However short of room the box is, a newer request can replace this one after any step.
+  claim Search.step.calls.size == 1
+
   // The answer is the best list for the box's newest request.
   claim if result is some(answer) {
     answer.request.box == first
