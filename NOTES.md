@@ -37,7 +37,9 @@ SPEC.md is a brief, so these are decided here until the owner says otherwise.
   more between them, while the server has used under 45% of its memory. From 55%, a box that has a
   turn keeps nothing. An idle box keeps what it has until it's asked again or closed.
 - A box that needs more room than it can get has a longer turn, until it's past the costly letters
-  or finished, and may have to repeat that work later. Its suggestions are the same.
+  or finished, and may have to repeat that work later. Its suggestions are the same. A newer request
+  or a `close` ends that turn. Other connections are served meanwhile, but from 55% of memory such a
+  turn may go on for five seconds before anything else is read.
 - A reply that was already sent can still arrive after the front end has sent a newer request or a
   `close`. Its number tells which request it's for.
 - A connection may be silent for any time between lines, but only for a minute within one. It's also

@@ -1,6 +1,6 @@
 // The search boxes of one connection. Each has at most one request, its newest, and those that
-// await an answer take turns at their searches. A turn is one step, unless the box is short of
-// room.
+// await an answer take turns at their searches. A turn is one step, or as many as it takes until
+// the box's work fits in its room. So only one box at a time has more than that.
 import ./protocol { BoxName, Refusal, Request, RequestNumber, Typed }
 import ./ranking { Match, is_best }
 import ./search { Search }
@@ -33,6 +33,7 @@ pub type Boxes {
   line: Deque<BoxName> = Deque(),  // the boxes that are waiting, in the order of their turns
   pub readonly room: Room,
   lent: Size = 0,
+  pub readonly is_mid_turn: Bool = false,  // whether the first box in line has begun its turn
 }
   claim @open.size <= max_boxes
   claim every name in @line { @open.has(name) }
@@ -44,12 +45,16 @@ pub type Boxes {
       and box.last_answered <= box.newest
       and if box.is_waiting { box.last_answered < box.newest and not box.search.is_done() }
   }
-  claim every _, box in @open { box.search.saved_size() <= @room.own + box.borrowed }
+  claim not (@is_mid_turn and @line.is_empty())
+  claim every name, box in @open {
+    box.search.saved_size() <= @room.own + box.borrowed or (@is_mid_turn and @line[0] == name)
+  }
   claim @lent == @open.values().sum(box => box.borrowed) and @lent <= @room.spare
   claim every method { @room == old @room }
 
-// Whatever is typed, all the boxes' saved work together has a fixed limit.
+// Whatever is typed, all the work that's saved between turns has a fixed limit.
 pub proof fn saved_work_is_limited(boxes: Boxes) {
+  require not boxes.is_mid_turn
   claim boxes.open.values().sum(box => box.search.saved_size())
     <= max_boxes * boxes.room.own + boxes.room.spare
 
@@ -98,6 +103,8 @@ pub fn Boxes.has_work(self) -> Bool {
   not @line.is_empty()
 }
 
+fn Boxes.has_begun_turn(self, name: BoxName) -> Bool { @is_mid_turn and @line[0] == name }
+
 // Replaces the box's request, and opens the box if it's new. Returns a refusal if no answer will
 // follow.
 pub fn Boxes.ask(edit self, request: Request, take typed: Typed) -> Refusal? {
@@ -118,10 +125,17 @@ pub fn Boxes.ask(edit self, request: Request, take typed: Typed) -> Refusal? {
   claim @last_answered(request.box) == before.last_answered(request.box)
   claim @leaves_others(before, request.box) and identical(@trie, before.trie)
 
-  // No box is moved back in line. This one can only join it at the end, or leave it.
-  claim @line.items() == before.line.items()
-    or @line.items() == before.line.items() + [request.box]
-    or @line.items() == before.line.items().filter(name => name != request.box)
+  // No other box is moved back in line. This one can only join it at the end, or leave it. If it
+  // had begun its turn, that's over, so it can't keep the others waiting by typing.
+  spec ends_turn = before.has_begun_turn(request.box) and not is_stale
+  claim @is_mid_turn == (before.is_mid_turn and not ends_turn)
+  claim if ends_turn {
+    @line.items() == before.line.items()[1..] + if result is none { [request.box] } else { [] }
+  } else {
+    @line.items() == before.line.items()
+      or @line.items() == before.line.items() + [request.box]
+      or @line.items() == before.line.items().filter(name => name != request.box)
+  }
 
   if @open.get(request.box) is some(box) {
     if request.number <= box.newest { return :stale }
@@ -129,10 +143,18 @@ pub fn Boxes.ask(edit self, request: Request, take typed: Typed) -> Refusal? {
     return :too_many_boxes
   }
 
+  has_begun_turn = @has_begun_turn(request.box)
   edit box = @open.get_or_insert_by(request.box, () => SearchBox {
     newest: request.number,
     search: Search.new(@trie, []),
   })
+
+  if has_begun_turn {
+    box.search = Search.new(@trie, [])  // Its work doesn't fit in its room.
+    box.is_waiting = false
+    _ = @line.pop_front()
+    @is_mid_turn = false
+  }
 
   box.newest = request.number
   match take typed {
@@ -160,19 +182,28 @@ pub fn Boxes.close(edit self, name: BoxName) {
   claim @line.items() == old @line.items()
     or @line.items() == (old @line.items()).filter(other => other != name)
 
+  if @has_begun_turn(name) { @is_mid_turn = false }
   box = @open.swap_remove(name) else return
   @lent -= box.borrowed
   if box.is_waiting { @line.retain(other => other != name) }
 }
 
-// Gives the first box in line a turn. Returns its answer if that finished its search.
-pub fn Boxes.take_turn(edit self, memory: Memory = :ample) -> Answer? {
+// Takes a step for the first box in line. Returns its answer if that finished its search.
+pub fn Boxes.step(edit self, memory: Memory = :ample) -> Answer? {
   require @has_work()
   spec before = old self
   spec first = before.line.items()[0]
   claim @leaves_others(before, first) and identical(@trie, before.trie)
   claim @open.has(first) and @open[first].newest == before.open[first].newest
-  claim @line.items() == before.line.items()[1..] + if result is none { [first] } else { [] }
+
+  // A box only stays first while it has more work than it may keep.
+  claim if @is_mid_turn {
+    result is none
+      and @line.items() == before.line.items()
+      and @open[first].search.saved_size() > if memory is :exhausted { 0 } else { @room.own }
+  } else {
+    @line.items() == before.line.items()[1..] + if result is none { [first] } else { [] }
+  }
 
   // However short of room the box is, a newer request can replace this one after any step.
   claim Search.step.calls.size == 1
@@ -197,8 +228,11 @@ pub fn Boxes.take_turn(edit self, memory: Memory = :ample) -> Answer? {
       and @open[first].search.steps_left() < before.open[first].search.steps_left()
   }
 
-  claim if memory is :low { @open[first].search.saved_size() <= @room.own }
-  claim if memory is :exhausted { @open[first].search.saved_size() == 0 }
+  claim if memory is :low {
+    @is_mid_turn or @open[first].search.saved_size() <= @room.own
+  }
+
+  claim if memory is :exhausted { @is_mid_turn or @open[first].search.saved_size() == 0 }
 
   name = @line.pop_front() else panic("a box is waiting")
   edit box = @open[name]
@@ -209,11 +243,12 @@ pub fn Boxes.take_turn(edit self, memory: Memory = :ample) -> Answer? {
     :exhausted => 0
   }
 
-  box.search.take_turn(room)
-  box.borrowed = max(box.search.saved_size() - @room.own, 0)
+  box.search.step_within(room)
+  @is_mid_turn = box.search.saved_size() > room
+  box.borrowed = if @is_mid_turn { 0 } else { max(box.search.saved_size() - @room.own, 0) }
   @lent = lent_to_others + box.borrowed
   if not box.search.is_done() {
-    @line.push_back(name)
+    if @is_mid_turn { @line.push_front(name) } else { @line.push_back(name) }
     return none
   }
 

@@ -9,11 +9,11 @@ fn Boxes.enter(edit self, box: Str, number: Int, text: Str) -> Refusal? {
   @ask(Request { box, number }, :letters(text.char_list()))
 }
 
-// Takes turns until no box is waiting, and returns the requests in the order of their answers.
+// Takes steps until no box is waiting, and returns the requests in the order of their answers.
 fn Boxes.finish(edit self, memory: Memory = :ample) -> List<Text> {
   var answered = List<Text>()
   while @has_work() {
-    if @take_turn(memory) is some(answer) {
+    if @step(memory) is some(answer) {
       answered.push("{answer.request.box} {answer.request.number}")
     }
   }
@@ -24,7 +24,7 @@ fn Boxes.finish(edit self, memory: Memory = :ample) -> List<Text> {
 test "a newer request replaces one that's partway through, even if it's short of room" {
   var boxes = new_boxes(each(usual_room, Room { own: 2, spare: 0 }))
   expect boxes.enter("a", 1, "abcab") is none
-  expect boxes.take_turn() is none
+  expect boxes.step() is none
   expect boxes.enter("a", 2, "abcabc") is none
   expect boxes.finish() == ["a 2"]
 }
@@ -50,8 +50,17 @@ test "a box that's retyped at every turn doesn't take another's turns" {
   _ = boxes.enter("calm", 1, "a")  // This takes three steps.
   for turn in 1..=5 {
     _ = boxes.enter("busy", turn, "abcabcabc")
-    expect boxes.take_turn()?.request.box == if turn == 5 { some("calm") } else { none }
+    expect boxes.step()?.request.box == if turn == 5 { some("calm") } else { none }
   }
+}
+
+test "a box that's partway through its turn can't keep it by typing" {
+  var boxes = new_boxes(Room { own: 2, spare: 0 })
+  _ = boxes.enter("busy", 1, "abcabcabc")
+  _ = boxes.enter("calm", 1, "a")
+  expect boxes.step() is none and boxes.is_mid_turn
+  _ = boxes.enter("busy", 2, "abcabcabca")
+  expect boxes.finish() == ["calm 1", "busy 2"]
 }
 
 test "when there are too many boxes, the open ones still work, and closing one makes room" {
@@ -89,7 +98,7 @@ test "every box keeps the work that fits its own room, whatever the others have 
   memory = each(Memory.ample, Memory.low)
   for box in ["a", "b", "c"] { _ = boxes.enter(box, 1, "abcabc") }
   _ = boxes.enter("small", 1, "ab")  // This has a cell of one spot for each of its three prefixes.
-  while boxes.has_work() { _ = boxes.take_turn(memory) }
+  while boxes.has_work() { _ = boxes.step(memory) }
   expect boxes.saved("small") == 12
 }
 
@@ -98,7 +107,7 @@ test "while it may not borrow, a box gives back what it had" {
   _ = boxes.enter("a", 1, "abcabc")
   expect boxes.finish() == ["a 1"] and boxes.lent > 0
   _ = boxes.enter("a", 2, "abcabca")
-  while boxes.has_work() { _ = boxes.take_turn(:low) }
+  while boxes.has_work() { _ = boxes.step(:low) }
   expect boxes.lent == 0
 }
 
@@ -111,7 +120,7 @@ test "while memory is exhausted, a box is answered and keeps nothing" {
 }
 
 type Name = left | middle | right
-type Event = ask(Name, u8, List<Letter>) | garble(Name, u8) | close(Name) | turns(u8)
+type Event = ask(Name, u8, List<Letter>) | garble(Name, u8) | close(Name) | steps(u8, Memory)
 
 // The model: each open box's highest number, and the text that it's still owed an answer for.
 data Ledger { newest: Map<Text, Int> = Map(), owed: Map<Text, List<Char>> = Map() }
@@ -130,10 +139,10 @@ fn Ledger.check_ask(edit self, edit boxes: Boxes, box: Str, number: Int, text: L
   expect refusal == if text is none { some(Refusal.bad_text) } else { none }
 }
 
-fn Ledger.check_turn(edit self, edit boxes: Boxes) {
+fn Ledger.check_step(edit self, edit boxes: Boxes, memory: Memory = :ample) {
   expect boxes.has_work() == not @owed.is_empty()
   if not boxes.has_work() { return }
-  answer = boxes.take_turn() else return
+  answer = boxes.step(memory) else return
   expect @newest.get(answer.request.box) == Int(answer.request.number)
   expect @owed.swap_remove(answer.request.box) == answer.typed
   found = answer.matches.map(one => (Int(one.mistakes), Int(one.rank)))
@@ -155,10 +164,10 @@ test "however boxes interleave, just each one's newest request is answered, once
         ledger.newest.swap_remove(box.name)
         ledger.owed.swap_remove(box.name)
       }
-      :turns(count) => for _ in 0..count { ledger.check_turn(edit boxes) }
+      :steps(count, memory) => for _ in 0..count { ledger.check_step(edit boxes, memory) }
     }
   }
 
-  while boxes.has_work() { ledger.check_turn(edit boxes) }
+  while boxes.has_work() { ledger.check_step(edit boxes) }
   expect ledger.owed.is_empty()
 }

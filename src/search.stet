@@ -72,25 +72,16 @@ spec fn Search.steps_left_in(self, row: Mistakes) -> Int {
   if row < @mistakes { 0 } else { @alignments.missing_cells(row) + 1 }
 }
 
-// Takes one step, and leaves at most `room` spots saved. If it can't stop there without losing its
-// place, it takes more steps until it can.
-pub fn Search.take_turn(edit self, room: Size) {
+// Takes one step, and forgets what it can until its saved work fits in `room`. It only keeps more
+// than that if it isn't done, and would otherwise lose its place.
+pub fn Search.step_within(edit self, room: Size) {
   require not @is_done()
   claim @keys() == (old self).keys() and @typed() == (old self).typed()
-  claim @is_done() or @steps_left() < (old self).steps_left()
-  claim @saved_size() <= room
+  claim if @is_done() { @saved_size() <= room } else { @steps_left() < (old self).steps_left() }
 
-  while not @is_done() {
-    // The first step brings it nearer its end, and nothing here undoes that.
-    invariant identical(self, old self) or @steps_left() < (old self).steps_left()
-    decreases @steps_left()
-
-    @step()
-    @alignments.forget_passed(room)
-    if @saved_size() <= room { return }
-  }
-
-  @alignments.forget_all()
+  @step()
+  @alignments.forget_passed(room)
+  if @is_done() and @saved_size() > room { @alignments.forget_all() }
 }
 
 pub fn Search.step(edit self) {

@@ -7,6 +7,12 @@ fn Search.finish(edit self) -> List<(Int, Int)> {
   @matches().map(found => (Int(found.mistakes), Int(found.rank)))
 }
 
+// Takes steps until the search fits in `room`, as a box does in its turn.
+fn Search.take_turn(edit self, room: Size) {
+  @step_within(room)
+  while @saved_size() > room { @step_within(room) }
+}
+
 fn fresh(trie: Frozen<Trie>, typed: [Char]) -> List<(Int, Int)> {
   var search = Search.new(trie, typed)
   search.finish()

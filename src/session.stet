@@ -59,9 +59,11 @@ fn Session.run(edit self, take command: Command) {
 
 pub fn Session.has_work(self) -> Bool { @boxes.has_work() }
 
+pub fn Session.is_mid_turn(self) -> Bool { @boxes.is_mid_turn }
+
 pub fn Session.is_idle(self) -> Bool { not @has_work() and @output.is_empty() }
 
-pub fn Session.take_turn(edit self, memory: Memory = :ample) {
+pub fn Session.step(edit self, memory: Memory = :ample) {
   require @has_work()
 
   // A panic would end every box on the connection. No recursion goes deeper than a phrase is long.
@@ -69,10 +71,10 @@ pub fn Session.take_turn(edit self, memory: Memory = :ample) {
   claim terminates
 
   // An answer is written at once, after those before it, with its own request and matches.
-  claim Boxes.take_turn.calls.size == 1
-  claim after Boxes.take_turn(_, _) returned some(_) { protocol.suggest_line called }
+  claim Boxes.step.calls.size == 1
+  claim after Boxes.step(_, _) returned some(_) { protocol.suggest_line called }
   claim before protocol.suggest_line(request, suggestions) {
-    last Boxes.take_turn returned some(answer)
+    last Boxes.step returned some(answer)
       and request == answer.request
       and shows_all(old @catalog, suggestions, answer)
   }
@@ -83,7 +85,7 @@ pub fn Session.take_turn(edit self, memory: Memory = :ample) {
     @output == old @output
   }
 
-  answer = @boxes.take_turn(memory) else return
+  answer = @boxes.step(memory) else return
   suggestions = answer.matches.map(found => @catalog.suggestion(answer.typed, found))
   @output.add(protocol.suggest_line(answer.request, suggestions))
 }

@@ -8,7 +8,7 @@ fn replies(input: [u8], piece_size: Size) -> List<Text> {
     expect buffer.size <= max_line_size
   }
 
-  while session.has_work() { session.take_turn() }
+  while session.has_work() { session.step() }
   session.take_output().lines().map(line => copy line)
 }
 

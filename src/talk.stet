@@ -10,7 +10,10 @@ import ./session { NotACommand, Session }
 
 // A spell ends at whichever of these comes first.
 const spell_time = 1ms
-const spell_turns = 256
+const spell_steps = 256
+
+// How long a spell may run over while memory is exhausted. A connection is ended after 10 s.
+const max_overtime = 5s
 
 // How much a front end may send while it isn't reading its replies, before it has to wait.
 const max_unread_input = 1 << 20
@@ -70,10 +73,17 @@ fn read_more(edit connection: Connection, patience: Duration) -> Bool fails EndR
 fn search_and_reply(edit connection: Connection, edit session: Session) fails EndReason {
   deadline = Clock.monotonic() + spell_time
   memory = memory_left()
-  for _ in 0..spell_turns {
+  for _ in 0..spell_steps {
     if not session.has_work() { break }
-    session.take_turn(memory)
+    session.step(memory)
     if Clock.monotonic() >= deadline { break }
+  }
+
+  // There's no memory for every connection to be partway through a turn at once.
+  while memory is :exhausted
+      and session.is_mid_turn()
+      and Clock.monotonic() < deadline + max_overtime {
+    session.step(memory)
   }
 
   output = session.take_output()
