@@ -45,5 +45,7 @@ SPEC.md is a brief, so these are decided here until the owner says otherwise.
 - A connection may be silent for any time between lines, but only for a minute within one. It's also
   dropped if it leaves replies unread for a minute, once they've filled the network's buffers. Its
   boxes wait while those are full, and other connections don't.
+- The server admits a connection for each 32 MB of its memory limit. When it's full, one that has
+  never sent anything may get `error full`, to make room for a new one.
 - If the front end closes its sending side or sends a bad command, the requests before that are
   still answered. So are those that were read before a shutdown, for about three seconds.

@@ -84,6 +84,14 @@ test "a front end may be silent for hours" {
   })
 }
 
+test "a front end may be silent for hours before its first request" {
+  with_server(() => {
+    expect not write_bytes("a", "", 1s).is_closed()
+    scenarios.wait(3h, jumps: 10)
+    expect send("a", [`ask box 5 "x"`]) == ["suggest box 5 []"]
+  })
+}
+
 test "a front end may pause within a line for just under a minute, again and again" {
   with_server(() => {
     for piece in ["ask b", "ox 1 ", `"x`] {
@@ -188,6 +196,7 @@ test "a bad text is refused, and a line that isn't a command closes the connecti
 test "a shutdown doesn't wait for an idle front end" {
   with_server(() => {
     expect send("a", [`ask box 1 "x"`]) == ["suggest box 1 []"]
+    expect not write_bytes("silent", "", 1s).is_closed()
     since = checkpoint()
     send_sigterm()
     expect since.exit_codes() == [0]

@@ -33,6 +33,10 @@ pub const options: listener.Options = listener.Options {
 expect 8 * (max_boxes * usual_room.own + usual_room.spare) < options.limits.memory / 4
 
 pub fn handle_connection(edit connection: Connection, catalog: Catalog) fails EndReason {
+  // A full listener can evict a client that has sent nothing here, but not in read_more.
+  connection.mark_idle()
+  connection.fill_buffer()
+
   var session = Session.new(catalog)
   is_understood = serve_requests(edit connection, edit session)
 

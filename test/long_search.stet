@@ -31,6 +31,16 @@ fn check_replacing(port: net.Port, text: Str) {
 // There's memory for a few of these searches at a time, and not for one on every connection.
 fn check_all_at_once(port: net.Port, text: Str) {
   var fronts = List.filled_by(18, _ => connect(port))
+
+  // New clients' heavy work is run one at a time, so these are in use for a while first.
+  for number in 0..12 {
+    _ = tasks.sleep(500ms)
+    for edit front in fronts {
+      front.socket.add(ask("light", number, ""))
+      _ = front.reply()
+    }
+  }
+
   tasks.each(edit fronts, (_, front) => {
     front.socket.add(ask("0", 1, text))
     if front.reply().suggestions.count("phrase") != 5 { panic("a box got the wrong list") }
@@ -38,8 +48,8 @@ fn check_all_at_once(port: net.Port, text: Str) {
 }
 
 fn main() {
-  short = "a".repeat(8)
-  with_server(phrases(600, short), "600M", port => check_all_at_once(port, short))
+  short = "a".repeat(16)
+  with_server(phrases(700, short), "600M", port => check_all_at_once(port, short))
 
   long = "a".repeat(254)
   with_server(phrases(350, long), "4G", port => check_replacing(port, long))
