@@ -23,6 +23,14 @@ test "a huge paste is refused for its own box, and the next line is read" {
   expect replies(input, each(1, 1000, 100_000)) == ["refuse a 2 too_long", "suggest b 1 []"]
 }
 
+test "the longest line may end in CR LF" {
+  expect replies(`ask a 1 "x"`.pad_end(4096) + "\r\n", 5000) == ["suggest a 1 []"]
+}
+
+test "a number that runs past the longest line isn't taken for a smaller one" {
+  expect replies("ask a {"0".repeat(4089)}12 \"x\"\n", 5000) fails NotACommand {}
+}
+
 test "a long line that isn't a request is an error" {
   expect replies(each("", "close ") + "x".repeat(5000), 1000) fails NotACommand {}
 }
