@@ -31,6 +31,20 @@ test "a number that runs past the longest line isn't taken for a smaller one" {
   expect replies("ask a {"0".repeat(4089)}12 \"x\"\n", 5000) fails NotACommand {}
 }
 
+test "wherever the limit falls, a reply has its request's number, however the line ends or arrives" {
+  size = each(4094..4106)
+  line = "ask a " + `123 "x"`.pad_start(size - 6, '0')
+  input = line + each("\n", "\r\n")
+  piece_size = each(4095..4100)
+  if size <= 4096 {
+    expect replies(input, piece_size) == ["suggest a 123 []"]
+  } else if line[..4096].contains("123 ") {
+    expect replies(input, piece_size) == ["refuse a 123 too_long"]
+  } else {
+    expect replies(input, piece_size) fails NotACommand {}
+  }
+}
+
 test "a long line that isn't a request is an error" {
   expect replies(each("", "close ") + "x".repeat(5000), 1000) fails NotACommand {}
 }
