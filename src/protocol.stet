@@ -2,7 +2,7 @@
 import json { Json }
 import ./letters { max_letters }
 
-// This leaves room for the longest name and number, and the longest text with every letter escaped.
+// This leaves room for the longest name and number, and 256 characters that are all escaped.
 pub const max_line_size = 4096
 
 pub type BoxName = Text where 1 <= it.size <= 64 and it.bytes.all(byte => byte is '!'..='~')
@@ -21,11 +21,18 @@ pub type Command = ask(Request, Typed) | close(BoxName)
 // Each mark is the start and the end of a run of the phrase's letters.
 pub data Suggestion is Json { phrase: Text, mistakes: Int, marks: List<(Size, Size)> }
 
+// The line may be unfinished. A CR at its end doesn't count, since that can be part of its ending.
+pub fn is_too_long(line: [u8]) -> Bool { without_cr(line).size > max_line_size }
+
+fn without_cr(line: [u8]) -> [u8] { line.strip_suffix("\r") else line }
+
 // Returns none if the line isn't a command. Whatever is wrong after a request's number concerns
 // only that box, so such a line still is one. Of a line that's too long, the start is enough.
 pub fn parse_command(line: [u8]) -> Command? {
-  if line.size <= max_line_size { return parse_words(line.strip_suffix("\r") else line) }
-  some(:ask(request, _)) = parse_words(line[..max_line_size]) else return none
+  if not is_too_long(line) { return parse_words(without_cr(line)) }
+
+  (whole_words, _) = line[..max_line_size].cut_last(' ')
+  some(:ask(request, _)) = parse_words(whole_words) else return none
   :ask(request, :unreadable(:too_long))
 }
 

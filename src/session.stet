@@ -2,7 +2,7 @@
 import ./alignments
 import ./boxes { Answer, Boxes, Memory, usual_room }
 import ./catalog { Catalog }
-import ./protocol { Command, Suggestion, max_line_size }
+import ./protocol { Command, Suggestion }
 
 pub type Session {
   catalog: read Catalog,
@@ -35,7 +35,7 @@ pub fn Session.receive(edit self, input: [u8]) -> Size fails NotACommand {
   var rest = input
   loop {
     (line, after) = rest.cut('\n')
-    if after is none and line.size <= max_line_size and not @is_skipping {
+    if after is none and not protocol.is_too_long(line) and not @is_skipping {
       return input.size - rest.size
     }
 

@@ -1,3 +1,5 @@
+import ./protocol { max_line_size }
+
 // Feeds `input` to a session in pieces, as a connection would, and then finishes the searches.
 fn replies(input: [u8], piece_size: Size) -> List<Text> {
   catalog = Catalog.new(["pear"])
@@ -5,7 +7,7 @@ fn replies(input: [u8], piece_size: Size) -> List<Text> {
   for piece in input.chunks(piece_size) {
     buffer.extend(piece)
     buffer.remove_range(0, session.receive(buffer))
-    expect buffer.size <= max_line_size
+    expect buffer.size <= max_line_size + Int(buffer.ends_with("\r"))
   }
 
   while session.has_work() { session.step() }
