@@ -55,10 +55,16 @@ pub fn parse(file: [u8]) -> List<Text> {
     any keys: List<List<Char>> { is_ranking(entries_on(lines), result, keys) }
   }
 
+  // No line is passed over unless it's blank.
+  claim if succeeds {
+    every line in lines { line.trim().is_empty() or entry_on(line) is not none }
+  }
+
   var tallies = Tallies.new(), number = 0
   for line in (file.strip_prefix("\u{feff}") else file).split('\n') {
     invariant 0 <= number <= lines.size and _rest.remaining() == lines[number..]
     invariant tallies.entries == entries_on(lines[..number])
+    invariant every done in lines[..number] { done.trim().is_empty() or entry_on(done) is not none }
 
     number += 1
     if line.trim().is_empty() { continue }

@@ -48,6 +48,17 @@ pub fn Session.receive(edit self, input: [u8]) -> Size fails NotACommand {
 }
 
 fn Session.run(edit self, take command: Command) {
+  // A command reaches its own box, and no other.
+  claim match old command {
+    :ask(request, typed) => Boxes.ask(request: request, typed: typed) called
+    :close(name) => Boxes.close(name: name) called
+  }
+
+  claim Boxes.ask.calls.size + Boxes.close.calls.size == 1
+
+  // The replies that are queued for other boxes stay.
+  claim @output.starts_with(old @output)
+
   match take command {
     :ask(request, typed) => {
       refusal = @boxes.ask(request, typed) else return
