@@ -8,8 +8,16 @@ SPEC.md is a brief, so these are decided here until the owner says otherwise.
 - How many is "the best few"? Five.
 - Is "par" an exact prefix of "Paris"? Yes, since case is ignored. An accent isn't, so "cafe" is one
   mistake away from "café".
+- Should "is" find "İstanbul", "strass" be exact for "Straße", or the half-typed Korean "하" find
+  "한국"? None does, since each composed character is compared with one other. Comparing decomposed,
+  fully folded text would go further, but changes what a letter is for mistakes and marks.
+- Does a delay "disturb" another box? Taken as no, so a connection's boxes get equal numbers of
+  turns, and an easy keystroke can wait seconds behind costly ones. Serving first the box that has
+  used the least time would answer it sooner, and the costly ones later.
 - Which of two requests is newer? The one that the front end gave the higher number.
 - Who may connect? The brief has no sign-in, so anyone who can reach the port may read the phrases.
+  A client that has sent one line also keeps its place for good, so a few can fill the server. It
+  could evict idle ones instead, if front ends reconnect by themselves.
 
 ## Rules that must always hold
 1. A phrase that starts with exactly what I typed is never below a corrected one, or left out to
