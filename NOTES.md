@@ -1,46 +1,41 @@
 # Notes
 
 ## Open questions about the spec
-SPEC.md is a brief, so these are decided here until the owner says otherwise.
-- How many is "a few" mistakes? None for a text of one or two letters, one for three to five, and
-  two for more. An extra letter is forgiven too, though the brief names only wrong, missing and
-  swapped ones.
-- How many is "the best few"? Five.
-- Is "par" an exact prefix of "Paris"? Yes, since case is ignored. An accent isn't, so "cafe" is one
-  mistake away from "café".
-- Should "is" find "İstanbul", "strass" be exact for "Straße", or the half-typed Korean "하" find
-  "한국"? None does, since each composed character is compared with one other. Comparing decomposed,
-  fully folded text would go further, but changes what a letter is for mistakes and marks.
-- Does a delay "disturb" another box? Taken as no, so a connection's boxes get equal numbers of
-  turns, and an easy keystroke can wait seconds behind costly ones. Serving first the box that has
-  used the least time would answer it sooner, and the costly ones later.
-- Which of two requests is newer? The one that the front end gave the higher number.
-- Who may connect? The brief has no sign-in, so anyone who can reach the port may read the phrases.
-  A client that has sent one line also keeps its place for good, so a few can fill the server. It
-  could evict idle ones instead, if front ends reconnect by themselves.
+None.
 
 ## Rules that must always hold
 1. A phrase that starts with exactly what I typed is never below a corrected one, or left out to
    make room for one.
-2. I get the best phrases there are: fewest mistakes first, and then the most popular.
-3. What I'm shown depends only on what's in my box now, and not on what I typed before.
+2. I get the best phrases there are: fewest mistakes first, and then the most popular. With
+   `--any-word`, start comes before inside before scattered, ahead of popularity.
+3. What I'm shown, marks included, depends only on what's in my box now, and not on what I typed
+   before.
 4. My box never gets older suggestions after newer ones, and a request that I've replaced isn't
    searched for any further.
 5. Nothing that's typed in another box changes or cancels my suggestions, or takes my turn.
 6. My last keystroke is always answered.
 7. Only letters that I typed are marked, in the part that matched, and no more often than I typed
    them.
+8. With `--any-word`, a phrase that has all the words that I typed, in any order, is never below a
+   corrected one, or left out to make room for one.
+9. `--any-word` never moves or removes a phrase that starts with exactly what I typed, and no phrase
+   is shown twice.
 
 ## Other rules
+- An accent counts, so "cafe" is one mistake away from "café". Each composed character is compared
+  with one other, so the half-typed Korean "하" doesn't find "한국".
 - Lines whose phrases differ only in case, or in how an accent is encoded, are one phrase. Their
   counts are added, and it's spelled as on the line with the highest count.
 - Phrases that are equally popular keep the order of the file.
 - A phrase has at most 256 letters. A bad line stops the server from starting, with exit code 1 and
   the line's number. Blank lines, and spaces around a phrase, are ignored.
 - The phrases are read once, at the start.
-- A text is matched from the start of a phrase, and its spaces count as letters. An empty text gets
-  the most popular phrases.
+- In a start or an inside match, the text's spaces count as letters. An empty text gets the most
+  popular phrases.
+- With `--any-word`, a phrase's first word is inside it if punctuation comes before, as in
+  "'s-Hertogenbosch".
 - Both letters of a swapped pair are marked, and the pair can't have another mistake in it.
+- Waiting for an equal turn doesn't count as being disturbed.
 - Each box may keep 32 KB of work for its next keystroke, and a connection's boxes may borrow 128 MB
   more between them, while the server has used under 45% of its memory. From 55%, a box that has a
   turn keeps nothing. An idle box keeps what it has until it's asked again or closed.
@@ -54,6 +49,7 @@ SPEC.md is a brief, so these are decided here until the owner says otherwise.
   dropped if it leaves replies unread for a minute, once they've filled the network's buffers. Its
   boxes wait while those are full, and other connections don't.
 - The server admits a connection for each 32 MB of its memory limit. When it's full, one that has
-  never sent anything may get `error full`, to make room for a new one.
+  never sent anything may get `error full`, to make room for a new one. One that has sent a line
+  keeps its place while it's idle.
 - If the front end closes its sending side or sends a bad command, the requests before that are
   still answered. So are those that were read before a shutdown, for about three seconds.
