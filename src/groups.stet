@@ -8,36 +8,40 @@ pub spec fn is_least(least: Rank, ranks: [Rank]) -> Bool {
   (least == no_phrase or ranks.has(least)) and every rank in ranks { least <= rank }
 }
 
-// `ending` is the group's one phrase that has no more letters, or `no_phrase` if there's none.
-pub spec fn is_ending(keys: [List<Char>], group: Group, ending: Rank) -> Bool {
-  (ending == no_phrase or group.ranks.has(ending)) and every rank in group.ranks {
-    rank < keys.size and (keys[rank].size > group.depth or rank == ending)
-  }
+// `endings` has the group's keys that have no more than `size` letters, in order.
+pub spec fn are_endings(keys: [[Char]], group: Group, size: Int, endings: [Rank]) -> Bool {
+  (every rank in endings { group.ranks.has(rank) })
+    and (every rank in group.ranks {
+      rank < keys.size and (keys[rank].size > size or endings.has(rank))
+    })
+    and every j in 0..endings.size {
+      every i in 0..j { endings[i] <= endings[j] }
+    }
 }
 
-pub spec fn has_letter(keys: [List<Char>], rank: Rank, at: Int, letter: Char) -> Bool {
+pub spec fn has_letter(keys: [[Char]], rank: Rank, at: Int, letter: Char) -> Bool {
   rank < keys.size and 0 <= at < keys[rank].size and keys[rank][at] == letter
 }
 
-// `children` divide the phrases that go on past the group's prefix by their next letter.
-pub spec fn is_split(keys: [List<Char>], group: Group, children: [Group]) -> Bool {
+// `children` divide the phrases that go on past `size` letters by their next one.
+pub spec fn is_split(keys: [[Char]], group: Group, size: Int, children: [Group]) -> Bool {
   (every j in 0..children.size {
     every i in 0..j { children[i].letter < children[j].letter }
   })
     and (every child in children {
-      child.depth == group.depth + 1 and every rank in child.ranks {
-        group.ranks.has(rank) and has_letter(keys, rank, group.depth, child.letter)
+      child.depth == size + 1 and every rank in child.ranks {
+        group.ranks.has(rank) and has_letter(keys, rank, size, child.letter)
       }
     })
     and every rank in group.ranks {
-      if rank < keys.size and keys[rank].size > group.depth {
+      if rank < keys.size and keys[rank].size > size {
         any child in children { child.ranks.has(rank) }
       }
     }
 }
 
 // The group for the empty prefix, whose letter means nothing.
-pub fn everything(keys: [List<Char>]) -> Group {
+pub fn everything(keys: [[Char]]) -> Group {
   require keys.size < no_phrase
   claim result.depth == 0
   claim every rank: Rank { result.ranks.has(rank) == (rank < keys.size) }
@@ -51,30 +55,48 @@ pub fn Group.best(self) -> Rank {
   @ranks.min() else no_phrase
 }
 
-pub fn ending(keys: [List<Char>], group: Group) -> Rank {
+pub fn endings(keys: [[Char]], group: Group, size: Size) -> List<Rank> {
   proved require every rank in group.ranks { rank < keys.size }
-  claim is_ending(keys, group, result)
+  claim are_endings(keys, group, size, result)
 
-  match group.ranks.filter(rank => keys[rank].size <= group.depth) {
-    [] => no_phrase
-    [rank] => rank
-    else => panic("two phrases have the same letters")
+  var ranks = group.ranks.filter(rank => keys[rank].size <= size)
+  ranks.sort()
+  ranks
+}
+
+// Counts the letters after the group's prefix that all of its keys share, as far as a u8 can.
+pub fn shared_run(keys: [[Char]], group: Group) -> u8 {
+  proved require every rank in group.ranks { rank < keys.size }
+  require not group.ranks.is_empty()
+  spec first = keys[group.ranks[0]]
+  claim every at in group.depth..group.depth + result {
+    at < first.size and every rank in group.ranks { has_letter(keys, rank, at, first[at]) }
   }
+
+  var size: u8 = 0
+  while size < u8.max_value() {
+    at = group.depth + size
+    letter = keys[group.ranks[0]].get(at) else break
+    if group.ranks[1..].any(rank => keys[rank].get(at) != letter) { break }
+    size += 1
+  }
+
+  size
 }
 
 data Continuation { rank: Rank, letter: Char }
 
-pub fn split(keys: [List<Char>], group: Group) -> List<Group> {
+pub fn split(keys: [[Char]], group: Group, size: Size) -> List<Group> {
   proved require every rank in group.ranks { rank < keys.size }
-  claim is_split(keys, group, result)
+  claim is_split(keys, group, size, result)
 
   var longer = group.ranks
-    .filter(rank => keys[rank].size > group.depth)
-    .map(rank => Continuation { rank, letter: keys[rank][group.depth] })
+    .filter(rank => keys[rank].size > size)
+    .map(rank => Continuation { rank, letter: keys[rank][size] })
   longer.sort_by_int(next => Int(next.letter))
 
   prove every rank in group.ranks {
-    if keys[rank].size > group.depth {
+    if keys[rank].size > size {
       any next in longer { next.rank == rank }
     }
   }
@@ -87,7 +109,7 @@ pub fn split(keys: [List<Char>], group: Group) -> List<Group> {
     }
 
     if children.last()?.letter != next.letter {
-      children.push(Group { depth: group.depth + 1, letter: next.letter, ranks: [] })
+      children.push(Group { depth: size + 1, letter: next.letter, ranks: [] })
     }
 
     children[children.size - 1].ranks.push(next.rank)

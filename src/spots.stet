@@ -2,20 +2,25 @@
 import ./phrases { Rank, no_phrase }
 import ./trie { Node, Trie, root }
 
-// A node's prefix followed by any `skipped` letters. A wrong or missing letter could be anything,
-// so counting it keeps a cell far smaller than listing every node that it might lead to.
-pub data Spot { node: Node, skipped: u8 }
+// A node's prefix, then `along` letters of its run, and then any `skipped` letters. A wrong or
+// missing letter could be anything, so counting it keeps a cell far smaller than listing every node
+// that it might lead to.
+pub data Spot { node: Node, along: u8 = 0, skipped: u8 }
+
+spec fn size_at(trie: Trie, spot: Spot) -> Int { trie.depth(spot.node) + spot.along + spot.skipped }
+
+spec fn is_in(trie: Trie, spot: Spot) -> Bool {
+  trie.has(spot.node) and trie.depth(spot.node) + spot.along <= trie.full_depth(spot.node)
+}
 
 // Whether one of the spots is the first `size` letters of that phrase.
 pub spec fn reaches(trie: Trie, spots: [Spot], rank: Rank, size: Int) -> Bool {
-  any spot in spots {
-    trie.holds(spot.node, rank) and trie.depth(spot.node) + spot.skipped == size
-  }
+  any spot in spots { trie.holds(spot.node, rank) and size_at(trie, spot) == size }
 }
 
 // Whether each spot is at one of the trie's nodes, and skips at most that many letters.
 pub spec fn are_valid(trie: Trie, spots: [Spot], max_skipped: Int) -> Bool {
-  every spot in spots { trie.has(spot.node) and spot.skipped <= max_skipped }
+  every spot in spots { is_in(trie, spot) and spot.skipped <= max_skipped }
 }
 
 pub fn at_root(trie: Trie) -> List<Spot> {
@@ -31,7 +36,7 @@ pub fn at_root(trie: Trie) -> List<Spot> {
 pub fn distinct(take spots: List<Spot>) -> List<Spot> {
   claim every spot: Spot { result.has(spot) == (old spots).has(spot) }
 
-  spots.sort_by_int(spot => Int(spot.node) * 256 + spot.skipped)
+  spots.sort_by_int(spot => (Int(spot.along) << 40) + Int(spot.node) * 256 + spot.skipped)
   spots.dedup()
   spots.shrink_to_fit()  // The limits on memory don't count unused capacity.
   spots
@@ -40,7 +45,7 @@ pub fn distinct(take spots: List<Spot>) -> List<Spot> {
 pub fn skipping_one(spots: [Spot]) -> List<Spot> {
   proved require every spot in spots { spot.skipped < u8.max_value() }
 
-  spots.map(spot => Spot { node: spot.node, skipped: spot.skipped + 1 })
+  spots.map(spot => Spot { ..spot, skipped: spot.skipped + 1 })
 }
 
 // Whether one of the spots, and then `letter`, is the first `size` letters of that phrase.
@@ -52,7 +57,7 @@ pub spec fn leads_on(trie: Trie, spots: [Spot], letter: Char, rank: Rank, size: 
 
 // Where these spots lead if their next letter is `letter`.
 pub fn followed(trie: Trie, spots: [Spot], letter: Char) -> List<Spot> {
-  proved require every spot in spots { trie.has(spot.node) }
+  proved require every spot in spots { is_in(trie, spot) }
   claim are_valid(trie, result, 0)
   claim every rank: Rank, size: Int {
     reaches(trie, result, rank, size) == leads_on(trie, spots, letter, rank, size)
@@ -64,12 +69,23 @@ pub fn followed(trie: Trie, spots: [Spot], letter: Char) -> List<Spot> {
 }
 
 fn follow(trie: Trie, spot: Spot, letter: Char, edit found: List<Spot>) {
-  proved require trie.has(spot.node) and are_valid(trie, found, 0)
+  proved require is_in(trie, spot) and are_valid(trie, found, 0)
   decreases spot.skipped
   claim are_valid(trie, found, 0)
   claim every rank: Rank, size: Int {
     reaches(trie, found, rank, size)
       == (reaches(trie, old found, rank, size) or leads_on(trie, [spot], letter, rank, size))
+  }
+
+  if trie.run_letter(spot.node, spot.along) is some(next) {
+    further = Spot { ..spot, along: spot.along + 1 }
+    if spot.skipped > 0 {
+      follow(trie, Spot { ..further, skipped: spot.skipped - 1 }, letter, edit found)
+    } else if next == letter {
+      found.push(further)
+    }
+
+    return
   }
 
   if spot.skipped == 0 {
@@ -108,7 +124,7 @@ pub fn best_from(trie: Trie, spots: [Spot], from: Rank) -> Rank {
     }
 
     found = trie.best_from(spot.node, from)
-    prove found == no_phrase or reaches(trie, spots, found, trie.depth(spot.node) + spot.skipped)
+    prove found == no_phrase or reaches(trie, spots, found, size_at(trie, spot))
     best = min(best, found)
   }
 
