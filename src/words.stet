@@ -1,0 +1,30 @@
+// What a word is: a longest run of letters, combining marks and numbers.
+import unicode
+
+pub fn is_word_letter(c: Char) -> Bool { unicode.category(c).label.get(0) is some('L' | 'M' | 'N') }
+
+pub spec fn is_word_start(key: [Char], at: Int) -> Bool {
+  0 <= at < key.size and is_word_letter(key[at]) and (at == 0 or not is_word_letter(key[at - 1]))
+}
+
+// Returns where each word begins, in order.
+pub fn starts(key: [Char]) -> List<Size> {
+  claim every at: Size { result.has(at) == is_word_start(key, at) }
+  claim every j in 0..result.size {
+    every i in 0..j { result[i] < result[j] }
+  }
+
+  var found = List<Size>(), is_in_word = false
+  for at, letter in key {
+    invariant is_in_word == (at > 0 and is_word_letter(key[at - 1]))
+    invariant every start: Size {
+      found.has(start) == (start < at and is_word_start(key, start))
+    }
+
+    was_in_word = is_in_word
+    is_in_word = is_word_letter(letter)
+    if is_in_word and not was_in_word { found.push(at) }
+  }
+
+  found
+}

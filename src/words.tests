@@ -1,0 +1,22 @@
+fn starts_of(text: Str) -> List<Size> { starts(text.char_list()) }
+
+test starts_of {
+  ""                           => []
+  " - "                        => []
+  "Winston-Salem"              => [0, 8]
+  "Delhi, New South"           => [0, 7, 11]
+  "'s-Hertogenbosch"           => [1, 3]
+  "o'hare_2 a€b c🙂d e\u{a0}f" => [0, 2, 7, 9, 11, 13, 15, 17, 19]
+  "北京大学"                   => [0]
+  "北京、大学"                 => [0, 3]
+  "हिन्दी भाषा"                 => [0, 7]
+  "a1½Ⅳ²ʰ\u{20dd}b \u{301}c"   => [0, 9]
+}
+
+// Words are found in letters that are folded already.
+test "ignoring case never turns a letter of a word into a separator, or back" {
+  for code in unicode.case_pairs() {
+    letter = Char.of(u32(code)) else panic("not a character")
+    expect is_word_letter(unicode.fold_char(letter)) == is_word_letter(letter)
+  }
+}
