@@ -43,7 +43,7 @@ spec fn size_of(row: [List<Spot>]) -> Int {
 
 pub type Alignments {
   pub readonly trie: Frozen<Trie>,
-  pub readonly typed: List<Char>,
+  pub readonly typed: Frozen<List<Char>>,
   rows: List<Row>,
   forgotten: Size = 0,  // The cells of this many columns have been emptied, to save memory.
   pub readonly saved_size: Int = 0,
@@ -54,14 +54,14 @@ pub type Alignments {
   claim @forgotten == 0 or every row in @rows { @forgotten + needed_columns <= row.size }
   claim @saved_size == size_of(@rows[0]) + size_of(@rows[1]) + size_of(@rows[2])
 
-pub fn Alignments.new(take trie: Frozen<Trie>, take typed: List<Char>) -> Alignments {
+pub fn Alignments.new(take trie: Frozen<Trie>, take typed: Frozen<List<Char>>) -> Alignments {
   claim identical(result.trie, old trie) and result.typed == old typed and result.saved_size == 0
 
   Alignments { trie, typed, rows: List.filled(max_mistakes + 1, Row()) }
 }
 
 // Changes the text. A cell depends only on its own prefix, so those that both texts share are kept.
-pub fn Alignments.retype(edit self, take typed: List<Char>) {
+pub fn Alignments.retype(edit self, take typed: Frozen<List<Char>>) {
   claim identical(@trie, old @trie) and @typed == old typed and @saved_size <= old @saved_size
 
   shared = letters.shared_prefix_size(@typed, typed)
@@ -113,6 +113,10 @@ pub fn Alignments.missing_cells(self, mistakes: Mistakes) -> Int {
   @typed.size + 1 - @rows[mistakes].size
 }
 
+pub spec fn Alignments.all_missing_cells(self) -> Int {
+  @missing_cells(0) + @missing_cells(1) + @missing_cells(2)
+}
+
 // Returns the best rank, from `from` on, of a phrase that's within that many mistakes of the text,
 // or else `no_phrase`.
 pub fn Alignments.best_from(self, mistakes: Mistakes, from: Rank) -> Rank {
@@ -128,14 +132,14 @@ pub fn Alignments.best_from(self, mistakes: Mistakes, from: Rank) -> Rank {
   spots.best_from(@trie, @rows[mistakes][@typed.size], from)
 }
 
-// Fills in one more cell of a row.
-pub fn Alignments.extend(edit self, mistakes: Mistakes) {
-  require @missing_cells(mistakes) > 0, mistakes == 0 or @missing_cells(mistakes - 1) == 0
+// Fills in one more cell of that row, or of one that it's worked out from.
+pub fn Alignments.extend(edit self, goal: Mistakes) {
+  require @missing_cells(goal) > 0
   claim identical(@trie, old @trie) and @typed == old @typed
-  claim every row: Mistakes {
-    @missing_cells(row) == (old self).missing_cells(row) - Int(row == mistakes)
-  }
+  claim @all_missing_cells() == (old self).all_missing_cells() - 1
 
+  var mistakes = goal
+  while mistakes > 0 and @missing_cells(mistakes - 1) > 0 { mistakes -= 1 }
   at = @rows[mistakes].size
   prefix = @typed[..at]
   above: [List<Spot>] = if mistakes == 0 { [] } else { @rows[mistakes - 1][..at + 1] }

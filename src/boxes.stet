@@ -1,10 +1,10 @@
 // The search boxes of one connection. Each has at most one request, its newest, and those that
 // await an answer take turns at their searches. A turn is one step, or as many as it takes until
 // the box's work fits in its room. So only one box at a time has more than that.
+import ./index { Index }
 import ./protocol { BoxName, Refusal, Request, RequestNumber, Typed }
 import ./ranking { Match, is_best }
 import ./search { Search }
-import ./trie { Trie }
 
 pub const max_boxes = 2000
 
@@ -28,7 +28,7 @@ type SearchBox {
 }
 
 pub type Boxes {
-  pub readonly trie: Frozen<Trie>,
+  pub readonly index: Index,
   open: Map<BoxName, SearchBox> = Map(),
   line: Deque<BoxName> = Deque(),  // the boxes that are waiting, in the order of their turns
   pub readonly room: Room,
@@ -41,7 +41,7 @@ pub type Boxes {
   // Each box that's owed an answer has one place in line.
   claim every name, box in @open { @line.items().count_of(name) == Int(box.is_waiting) }
   claim every _, box in @open {
-    box.search.keys() == @trie.keys
+    box.search.scope() == @index.scope()
       and box.last_answered <= box.newest
       and if box.is_waiting { box.last_answered < box.newest and not box.search.is_done() }
   }
@@ -91,10 +91,10 @@ spec fn Boxes.leaves_others(self, before: Boxes, name: BoxName) -> Bool {
   }
 }
 
-pub fn Boxes.new(take trie: Frozen<Trie>, room: Room) -> Boxes {
-  claim identical(result.trie, old trie) and result.room == room
+pub fn Boxes.new(take index: Index, room: Room) -> Boxes {
+  claim identical(result.index, old index) and result.room == room
 
-  Boxes { trie, room }
+  Boxes { index, room }
 }
 
 pub fn Boxes.has_work(self) -> Bool {
@@ -123,7 +123,7 @@ pub fn Boxes.ask(edit self, request: Request, take typed: Typed) -> Refusal? {
   }
 
   claim @last_answered(request.box) == before.last_answered(request.box)
-  claim @leaves_others(before, request.box) and identical(@trie, before.trie)
+  claim @leaves_others(before, request.box) and identical(@index, before.index)
 
   // No other box is moved back in line. This one can only join it at the end, or leave it. If it
   // had begun its turn, that's over, so it can't keep the others waiting by typing.
@@ -146,11 +146,11 @@ pub fn Boxes.ask(edit self, request: Request, take typed: Typed) -> Refusal? {
   has_begun_turn = @has_begun_turn(request.box)
   edit box = @open.get_or_insert_by(request.box, () => SearchBox {
     newest: request.number,
-    search: Search.new(@trie, []),
+    search: Search.new(@index, []),
   })
 
   if has_begun_turn {
-    box.search = Search.new(@trie, [])  // Its work doesn't fit in its room.
+    box.search = Search.new(@index, [])  // Its work doesn't fit in its room.
     box.is_waiting = false
     _ = @line.pop_front()
     @is_mid_turn = false
@@ -178,7 +178,7 @@ pub fn Boxes.ask(edit self, request: Request, take typed: Typed) -> Refusal? {
 
 // Drops the box's request and all that's known about it.
 pub fn Boxes.close(edit self, name: BoxName) {
-  claim not @open.has(name) and @leaves_others(old self, name) and identical(@trie, old @trie)
+  claim not @open.has(name) and @leaves_others(old self, name) and identical(@index, old @index)
   claim @line.items() == old @line.items()
     or @line.items() == (old @line.items()).filter(other => other != name)
 
@@ -193,7 +193,7 @@ pub fn Boxes.step(edit self, memory: Memory = :ample) -> Answer? {
   require @has_work()
   spec before = old self
   spec first = before.line.items()[0]
-  claim @leaves_others(before, first) and identical(@trie, before.trie)
+  claim @leaves_others(before, first) and identical(@index, before.index)
   claim @open.has(first) and @open[first].newest == before.open[first].newest
 
   // A box only stays first while it has more work than it may keep.
@@ -212,7 +212,7 @@ pub fn Boxes.step(edit self, memory: Memory = :ample) -> Answer? {
   claim if result is some(answer) {
     answer.request.box == first
       and before.owes(answer.request, answer.typed)
-      and is_best(@trie.keys, answer.typed, answer.matches)
+      and is_best(@index.scope(), answer.typed, answer.matches)
   }
 
   // A box never gets older suggestions after newer ones, or the same ones twice.

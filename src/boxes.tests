@@ -1,9 +1,12 @@
 import ./model { Letter }
 
-const keys: List<List<Char>> =
-  ["abc", "abcabc", "bca", "aabbcc", "cabbac", "ab", "c"].map(phrase => phrase.char_list())
+const keys: List<List<Char>> = [
+  "abc", "abcabc", "bca", "aabbcc", "cabbac", "ab", "c", "c ab", "b a ca", "ac bcab",
+].map(phrase => phrase.char_list())
 
-fn new_boxes(room: Room = usual_room) -> Boxes { Boxes.new(Frozen.of(Trie.new(keys)), room) }
+fn new_boxes(room: Room = usual_room, any_word: Bool = false) -> Boxes {
+  Boxes.new(Index.new(keys, any_word), room)
+}
 
 fn Boxes.enter(edit self, box: Str, number: Int, text: Str) -> Refusal? {
   @ask(Request { box, number }, :letters(text.char_list()))
@@ -123,7 +126,7 @@ type Name = left | middle | right
 type Event = ask(Name, u8, List<Letter>) | garble(Name, u8) | close(Name) | steps(u8, Memory)
 
 // The model: each open box's highest number, and the text that it's still owed an answer for.
-data Ledger { newest: Map<Text, Int> = Map(), owed: Map<Text, List<Char>> = Map() }
+data Ledger { any_word: Bool, newest: Map<Text, Int> = Map(), owed: Map<Text, List<Char>> = Map() }
 
 fn Ledger.check_ask(edit self, edit boxes: Boxes, box: Str, number: Int, text: List<Char>?) {
   typed: Typed = if text is some(letters) { :letters(letters) } else { :unreadable(:bad_text) }
@@ -146,7 +149,7 @@ fn Ledger.check_step(edit self, edit boxes: Boxes, memory: Memory = :ample) {
   expect @newest.get(answer.request.box) == Int(answer.request.number)
   expect @owed.swap_remove(answer.request.box) == answer.typed
   found = answer.matches.map(one => (Int(one.mistakes), Int(one.rank)))
-  expect found == model.best(keys, answer.typed)
+  expect found == model.best(keys, answer.typed, @any_word)
 }
 
 test "however boxes interleave, just each one's newest request is answered, once" (
@@ -154,7 +157,8 @@ test "however boxes interleave, just each one's newest request is answered, once
   tight: (u8, u8)?,
 ) {
   room = tight.map(((own, spare)) => Room { own: own % 64, spare }) else usual_room
-  var boxes = new_boxes(room), ledger = Ledger {}
+  any_word = each(false, true)
+  var boxes = new_boxes(room, any_word), ledger = Ledger { any_word }
   for event in events {
     match event {
       :ask(box, number, word) => ledger.check_ask(edit boxes, box.name, number, model.spelled(word))

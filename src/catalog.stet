@@ -1,14 +1,14 @@
 // The phrases and their index, which every connection reads and none changes.
+import ./index { Index }
 import ./letters
 import ./marking { is_marking }
 import ./marks
 import ./protocol { Suggestion }
 import ./ranking { Match, is_match }
-import ./trie { Trie }
 
-pub type Catalog { pub readonly phrases: List<Text>, pub readonly trie: Frozen<Trie> }
+pub type Catalog { pub readonly phrases: List<Text>, pub readonly index: Index }
   // A rank means the same phrase in both.
-  claim @trie.keys == @phrases.map(phrase => letters.folded(phrase))
+  claim @index.trie.keys == @phrases.map(phrase => letters.folded(phrase))
 
 // Whether the runs are in order, have gaps between them, and cover just the marked letters.
 spec fn are_runs_of(runs: [(Size, Size)], marked: [Size]) -> Bool {
@@ -23,9 +23,9 @@ spec fn are_runs_of(runs: [(Size, Size)], marked: [Size]) -> Bool {
 pub spec fn Catalog.shows(self, suggestion: Suggestion, typed: [Char], found: Match) -> Bool {
   @phrases.get(found.rank) == suggestion.phrase
     and suggestion.mistakes == found.mistakes
-    and found.rank < @trie.keys.size
+    and found.rank < @index.trie.keys.size
     and any marked: List<Size> {
-      is_marking(marked, typed, @trie.keys[found.rank], 0, found.mistakes)
+      is_marking(marked, typed, @index.trie.keys[found.rank], 0, found.mistakes)
         and are_runs_of(suggestion.marks, marked)
     }
 }
@@ -34,20 +34,20 @@ pub spec fn Catalog.shows(self, suggestion: Suggestion, typed: [Char], found: Ma
 pub fn Catalog.new(take phrases: List<Text>) -> Catalog {
   claim result.phrases == old phrases
 
-  trie = Frozen.of(Trie.new(phrases.map(phrase => letters.folded(phrase))))
-  Catalog { phrases, trie }
+  index = Index.new(phrases.map(phrase => letters.folded(phrase)))
+  Catalog { phrases, index }
 }
 
 // Spells out a match for `typed`, and marks its letters.
 pub fn Catalog.suggestion(self, typed: [Char], found: Match) -> Suggestion {
-  proved require is_match(@trie.keys, typed, found)
+  proved require is_match(@index.scope(), typed, found)
   claim @shows(result, typed, found)
   claim never panics except ["deep recursion"]
 
   phrase = @phrases[found.rank]
   marked = marks.positions(typed, letters.folded(phrase), found.mistakes)
     else panic("the search found that this phrase is within that many mistakes")
-  proof marking.marks_are_typed(marked, typed, @trie.keys[found.rank], 0, found.mistakes, ' ')
+  proof marking.marks_are_typed(marked, typed, @index.trie.keys[found.rank], 0, found.mistakes, ' ')
   runs = marks.runs(marked).map(run => (run.start, run.end))
   prove are_runs_of(runs, marked)
   Suggestion { phrase, mistakes: found.mistakes, marks: runs }

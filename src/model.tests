@@ -2,9 +2,14 @@
 // the real one, and mustn't, or one slip would change both.
 
 // With so few letters, generated words often nearly match.
-pub type Letter = a | b | c
+pub table Letter | char: Char {
+  a              | 'a'
+  b              | 'b'
+  c              | 'c'
+  space          | ' '
+}
 
-pub fn spelled(word: [Letter]) -> List<Char> { word.flat_map(letter => letter.name.char_list()) }
+pub fn spelled(word: [Letter]) -> List<Char> { word.map(letter => letter.char) }
 
 pub fn distinct_keys(words: [List<Letter>]) -> List<List<Char>> {
   Set.of(words.map(spelled)).keys()
@@ -26,11 +31,39 @@ pub fn distance(typed: [Char], key: [Char]) -> Int {
   costs[typed.size].min() else panic("a row has at least one item")
 }
 
+// The tests' other characters are all separators.
+fn is_letter(c: Char) -> Bool { c is 'a'..='z' }
+
+fn word_starts(key: [Char]) -> List<Int> {
+  List
+    .filled_by(key.size, at => Int(at))
+    .filter(at => is_letter(key[at]) and (at == 0 or not is_letter(key[at - 1])))
+}
+
+// Returns the mistakes of the phrase's best match, its way (0 for start and 1 for inside), and
+// where it begins.
+pub fn best_match(typed: [Char], key: [Char], any_word: Bool) -> (Int, Int, Int) {
+  var best = (distance(typed, key), 0, 0)
+  if not any_word { return best }
+  for at in word_starts(key) {
+    if at > 0 and (distance(typed, key[at..]), 1, at) < best {
+      best = (distance(typed, key[at..]), 1, at)
+    }
+  }
+
+  best
+}
+
 // Returns the mistakes and the rank of each of the best five phrases.
-pub fn best(keys: [List<Char>], typed: [Char]) -> List<(Int, Int)> {
+pub fn best(keys: [List<Char>], typed: [Char], any_word: Bool = false) -> List<(Int, Int)> {
   allowed = if typed.size >= 6 { 2 } else if typed.size >= 3 { 1 } else { 0 }
-  all = List.filled_by(keys.size, rank => (distance(typed, keys[rank]), Int(rank)))
-  copy all.filter(((mistakes, _)) => mistakes <= allowed).sorted().first_items(5)
+  var all = List<(Int, Int, Int)>()
+  for rank, key in keys {
+    (mistakes, way, _) = best_match(typed, key, any_word)
+    if mistakes <= allowed { all.push((mistakes, way, rank)) }
+  }
+
+  all.sorted().first_items(5).map(((mistakes, _, rank)) => (mistakes, rank))
 }
 
 // Returns every word of up to `max_size` letters, the shortest first.

@@ -2,89 +2,103 @@
 import ./alignments { Mistakes }
 import ./phrases { Rank }
 import ./spelling { is_within }
+import ./tails { is_inside }
 
 pub const max_matches = 5
 
-pub data Match { rank: Rank, mistakes: Mistakes }
+// The ways in which a phrase can match, the best first.
+pub type Way = start | inside
+
+pub data Match { rank: Rank, mistakes: Mistakes, way: Way }
+
+// The phrases' letters, and whether the server has --any-word.
+pub spec data Scope { keys: List<List<Char>>, any_word: Bool }
 
 // A short text gets fewer, or it would match nearly everything.
 pub spec fn allowance(typed: [Char]) -> Int {
   if typed.size >= 6 { 2 } else if typed.size >= 3 { 1 } else { 0 }
 }
 
-// Whether the phrase starts with `typed` but for that many mistakes, and no fewer.
-pub spec fn is_match(keys: [List<Char>], typed: [Char], found: Match) -> Bool {
-  found.rank < keys.size
-    and is_within(typed, keys[found.rank], found.mistakes)
-    and every fewer in 0..found.mistakes { not is_within(typed, keys[found.rank], fewer) }
+// Whether the phrase matches in that way, with at most that many mistakes.
+pub spec fn Scope.finds(self, typed: [Char], found: Match) -> Bool {
+  found.rank < @keys.size and match found.way {
+    :start => is_within(typed, @keys[found.rank], found.mistakes)
+    :inside => @any_word and is_inside(typed, @keys[found.rank], found.mistakes)
+  }
 }
 
-// Fewer mistakes come first, and then a better rank.
-pub spec fn Match.is_before(self, mistakes: Int, rank: Int) -> Bool {
-  @mistakes < mistakes or (@mistakes == mistakes and @rank < rank)
+// A lower grade is better. Fewer mistakes come first, and then a better way.
+pub spec fn grade_of(mistakes: Int, way: Way) -> Int { 3 * mistakes + Int(way) }
+
+pub spec fn Match.grade(self) -> Int { grade_of(@mistakes, @way) }
+
+// Whether this is the phrase's best match.
+pub spec fn is_match(scope: Scope, typed: [Char], found: Match) -> Bool {
+  scope.finds(typed, found) and every other: Match {
+    if other.rank == found.rank and other.grade() < found.grade() { not scope.finds(typed, other) }
+  }
 }
 
-pub spec fn Match.beats(self, other: Match) -> Bool { @is_before(other.mistakes, other.rank) }
+// A better grade comes first, and then a better rank.
+pub spec fn Match.is_before(self, grade: Int, rank: Int) -> Bool {
+  @grade() < grade or (@grade() == grade and @rank < rank)
+}
 
-// Whether `list` has the best of the matches that come before that many mistakes and that rank.
+pub spec fn Match.beats(self, other: Match) -> Bool { @is_before(other.grade(), other.rank) }
+
+// Whether `list` has the best of the matches that come before that grade and that rank.
 pub spec fn is_best_before(
-  keys: [List<Char>],
+  scope: Scope,
   typed: [Char],
   list: [Match],
-  mistakes: Int,
+  grade: Int,
   rank: Int,
 ) -> Bool {
   list.size <= max_matches
     and (every found in list {
-      is_match(keys, typed, found) and found.is_before(mistakes, rank)
+      is_match(scope, typed, found) and found.is_before(grade, rank)
     })
     and (every j in 0..list.size {
       every i in 0..j { list[i].beats(list[j]) }
     })
     and every other: Match {
-      if is_match(keys, typed, other) and other.is_before(mistakes, rank) and not list.has(other) {
+      if is_match(scope, typed, other) and other.is_before(grade, rank) and not list.has(other) {
         list.size == max_matches and list[max_matches - 1].beats(other)
       }
     }
 }
 
 // Whether `list` has the best of all the matches that are within the allowance.
-pub spec fn is_best(keys: [List<Char>], typed: [Char], list: [Match]) -> Bool {
-  is_best_before(keys, typed, list, allowance(typed) + 1, 0)
+pub spec fn is_best(scope: Scope, typed: [Char], list: [Match]) -> Bool {
+  is_best_before(scope, typed, list, grade_of(allowance(typed) + 1, :start), 0)
 }
 
 // A text has only one best list, so a search that reuses work gives that of a fresh one.
-pub proof fn best_is_unique(keys: [List<Char>], typed: [Char], a: [Match], b: [Match]) {
-  require is_best(keys, typed, a), is_best(keys, typed, b)
+pub proof fn best_is_unique(scope: Scope, typed: [Char], a: [Match], b: [Match]) {
+  require is_best(scope, typed, a), is_best(scope, typed, b)
   claim a == b
 
-  same_start(keys, typed, a, b, max_matches)
+  same_start(scope, typed, a, b, max_matches)
 }
 
-proof fn same_start(keys: [List<Char>], typed: [Char], a: [Match], b: [Match], count: Int) {
-  require is_best(keys, typed, a), is_best(keys, typed, b), count >= 0
+proof fn same_start(scope: Scope, typed: [Char], a: [Match], b: [Match], count: Int) {
+  require is_best(scope, typed, a), is_best(scope, typed, b), count >= 0
   decreases count
   claim every i in 0..count { a.get(i) == b.get(i) }
 
-  if count > 0 { same_start(keys, typed, a, b, count - 1) }
+  if count > 0 { same_start(scope, typed, a, b, count - 1) }
 }
 
 // If a list shows a phrase that doesn't start with exactly what was typed, then every phrase that
 // does is above it.
-pub proof fn exact_comes_first(
-  keys: [List<Char>],
-  typed: [Char],
-  list: [Match],
-  at: Int,
-  exact: Rank,
-) {
-  require is_best(keys, typed, list),
+pub proof fn exact_comes_first(scope: Scope, typed: [Char], list: [Match], at: Int, exact: Rank) {
+  require is_best(scope, typed, list),
     0 <= at < list.size,
-    exact < keys.size,
+    exact < scope.keys.size,
     typed.size <= Int.max_value()
-  require typed.is_prefix_of(keys[exact]), not typed.is_prefix_of(keys[list[at].rank])
+  require typed.is_prefix_of(scope.keys[exact]), not typed.is_prefix_of(scope.keys[list[at].rank])
   claim any above in list[..at] { above.rank == exact }
 
-  spelling.no_mistakes_is_a_prefix(typed, keys[exact])
-  prove is_match(keys, typed, Match { rank: exact, mistakes: 0 })
+  spelling.no_mistakes_is_a_prefix(typed, scope.keys[exact])
+  prove is_match(scope, typed, Match { rank: exact, mistakes: 0, way: :start })
 }

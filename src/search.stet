@@ -1,11 +1,14 @@
 // Finds the best phrases for a typed text, in small steps, so that it can be put aside at any time.
 //
-// It takes the exact matches first, then those with one mistake, and so on. It stops as soon as it
-// has enough, so it never looks for corrections that wouldn't be shown.
-import ./alignments { Alignments, Mistakes }
+// It takes the exact matches first, in each way, then those with one mistake, and so on. It stops
+// as soon as it has enough, so it never looks for matches that wouldn't be shown.
+import ./alignments { Mistakes }
+import ./finder { Finder }
+import ./index { Index }
 import ./phrases { Rank, no_phrase }
-import ./ranking { Match, allowance, is_best, is_best_before, is_match, max_matches }
-import ./trie { Trie }
+import ./ranking {
+  Match, Scope, Way, allowance, grade_of, is_best, is_best_before, is_match, max_matches,
+}
 
 table allowed_mistakes(typed_letters: Size) -> Mistakes {
   0..=2 => 0
@@ -14,41 +17,39 @@ table allowed_mistakes(typed_letters: Size) -> Mistakes {
 }
 
 pub type Search {
-  alignments: Alignments,
-  mistakes: Size = 0,  // The phrases with fewer mistakes than this have been taken already.
+  finder: Finder,
+  mistakes: Size = 0,  // The matches of a better grade than these two have been taken already.
+  way: Way = :start,
   taken: List<Match> = [],
 }
-  claim @mistakes <= allowance(@alignments.typed) + 1
-  claim is_best_before(@alignments.trie.keys, @alignments.typed, @taken, @mistakes, 0)
+  claim @mistakes <= allowance(@finder.typed())
+    or (@mistakes == allowance(@finder.typed()) + 1 and @way is :start)
+  claim @way is :start or @finder.scope().any_word
+  claim is_best_before(@finder.scope(), @finder.typed(), @taken, grade_of(@mistakes, @way), 0)
 
-  // Until it's done, it has the whole of each row that it has passed.
-  claim @taken.size == max_matches
-    or @mistakes > allowance(@alignments.typed)
-    or every row in 0..@mistakes { @alignments.missing_cells(row) == 0 }
-
-pub fn Search.new(take trie: Frozen<Trie>, take typed: List<Char>) -> Search {
-  claim result.keys() == (old trie).keys and result.typed() == old typed
+pub fn Search.new(index: Index, take typed: List<Char>) -> Search {
+  claim result.scope() == index.scope() and result.typed() == old typed
   claim result.saved_size() == 0
 
-  Search { alignments: Alignments.new(trie, typed) }
+  Search { finder: Finder.new(index, typed) }
 }
 
 // Drops the search for the old text, finished or not, and keeps the work that the new one can use.
 pub fn Search.retype(edit self, take typed: List<Char>) {
-  claim @keys() == (old self).keys() and @typed() == old typed and not @is_done()
+  claim @scope() == (old self).scope() and @typed() == old typed and not @is_done()
   claim @saved_size() <= (old self).saved_size()
 
-  @alignments.retype(typed)
-  @mistakes = 0
+  @finder.retype(typed)
+  (@mistakes, @way) = (0, :start)
   @taken.clear()
 }
 
-pub spec fn Search.keys(self) -> [List<Char>] { @alignments.trie.keys }
+pub spec fn Search.scope(self) -> Scope { @finder.scope() }
 
-pub fn Search.typed(self) -> [Char] { @alignments.typed }
+pub fn Search.typed(self) -> [Char] { @finder.typed() }
 
 // The size of the work that it has saved, in spots.
-pub fn Search.saved_size(self) -> Int { @alignments.saved_size }
+pub fn Search.saved_size(self) -> Int { @finder.saved_size }
 
 pub fn Search.is_done(self) -> Bool {
   @taken.size == max_matches or @mistakes > allowed_mistakes(@typed().size)
@@ -56,68 +57,63 @@ pub fn Search.is_done(self) -> Bool {
 
 pub fn Search.matches(self) -> [Match] {
   require @is_done()
-  claim is_best(@keys(), @typed(), result)
+  claim is_best(@scope(), @typed(), result)
 
   @taken
 }
 
-// The most steps that the search may yet take: one for each missing cell, and one to rank each row.
+// The most steps that the search may yet take: one for each missing cell, and one to rank each
+// grade.
 pub spec fn Search.steps_left(self) -> Int {
-  claim 0 <= result <= 3 * (@typed().size + 2)
+  claim result >= 0 and (@scope().any_word or result <= 3 * (@typed().size + 2))
 
-  @steps_left_in(0) + @steps_left_in(1) + @steps_left_in(2)
-}
-
-spec fn Search.steps_left_in(self, row: Mistakes) -> Int {
-  if row < @mistakes { 0 } else { @alignments.missing_cells(row) + 1 }
+  if not @scope().any_word { return @finder.missing_cells() + 3 - @mistakes }
+  @finder.missing_cells() + grade_of(3, :start) - grade_of(@mistakes, @way)
 }
 
 // Takes one step, and forgets what it can until its saved work fits in `room`. It only keeps more
 // than that if it isn't done, and would otherwise lose its place.
 pub fn Search.step_within(edit self, room: Size) {
   require not @is_done()
-  claim @keys() == (old self).keys() and @typed() == (old self).typed()
+  claim @scope() == (old self).scope() and @typed() == (old self).typed()
   claim if @is_done() { @saved_size() <= room } else { @steps_left() < (old self).steps_left() }
 
   @step()
-  @alignments.forget_passed(room)
-  if @is_done() and @saved_size() > room { @alignments.forget_all() }
+  @finder.forget_passed(room)
+  if @is_done() and @saved_size() > room { @finder.forget_all() }
 }
 
 pub fn Search.step(edit self) {
   require not @is_done()
-  claim @keys() == (old self).keys() and @typed() == (old self).typed()
+  claim @scope() == (old self).scope() and @typed() == (old self).typed()
   claim @steps_left() < (old self).steps_left()
 
-  if @alignments.missing_cells(@mistakes) > 0 { return @alignments.extend(@mistakes) }
-  add_matches(edit @taken, @alignments, @mistakes)
-  @mistakes += 1
+  if not @finder.is_ready(@mistakes, @way) { return @finder.advance(@mistakes, @way) }
+  add_matches(edit @taken, @finder, @mistakes, @way)
+  if @way is :start and @finder.is_any_word() {
+    @way = :inside
+  } else {
+    (@mistakes, @way) = (@mistakes + 1, :start)
+  }
 }
 
-// Adds the most popular phrases that have that many mistakes, while there's room.
-fn add_matches(edit taken: List<Match>, alignments: Alignments, mistakes: Mistakes) {
-  spec keys = alignments.trie.keys
-  proved require alignments.missing_cells(mistakes) == 0
-  proved require is_best_before(keys, alignments.typed, taken, mistakes, 0)
-  claim is_best_before(keys, alignments.typed, taken, mistakes + 1, 0)
+// Adds the most popular phrases whose best match is of that grade, while there's room.
+fn add_matches(edit taken: List<Match>, finder: Finder, mistakes: Mistakes, way: Way) {
+  spec grade = grade_of(mistakes, way)
+  proved require finder.is_ready(mistakes, way)
+  proved require is_best_before(finder.scope(), finder.typed(), taken, grade, 0)
+  claim is_best_before(finder.scope(), finder.typed(), taken, grade + 1, 0)
 
   var from: Rank = 0
   while taken.size < max_matches {
-    invariant is_best_before(keys, alignments.typed, taken, mistakes, from)
+    invariant is_best_before(finder.scope(), finder.typed(), taken, grade, from)
     decreases no_phrase - from
 
-    rank = alignments.best_from(mistakes, from)
+    rank = finder.best_from(mistakes, way, from)
     if rank == no_phrase { return }
 
-    // A phrase that's been taken has fewer mistakes.
-    is_new = not taken.any(found => found.rank == rank)
-    prove every fewer: Mistakes {
-      if fewer < mistakes and is_match(keys, alignments.typed, Match { rank, mistakes: fewer }) {
-        not is_new
-      }
-    }
-
-    if is_new { taken.push(Match { rank, mistakes }) }
+    // A phrase that's been taken has a better match.
+    if not taken.any(found => found.rank == rank) { taken.push(Match { rank, mistakes, way }) }
     from = rank + 1
   }
 }

@@ -13,15 +13,15 @@ fn Search.take_turn(edit self, room: Size) {
   while @saved_size() > room { @step_within(room) }
 }
 
-fn fresh(trie: Frozen<Trie>, typed: [Char]) -> List<(Int, Int)> {
-  var search = Search.new(trie, typed)
+fn fresh(index: Index, typed: [Char]) -> List<(Int, Int)> {
+  var search = Search.new(index, typed)
   search.finish()
 }
 
 // The phrases are given by rank. Each result is a phrase and its number of mistakes.
 fn suggest(phrases: [Str], typed: Str) -> List<Text> {
-  trie = Frozen.of(Trie.new(phrases.map(phrase => phrase.char_list())))
-  fresh(trie, typed.char_list()).map(((mistakes, rank)) => "{phrases[rank]} {mistakes}")
+  index = Index.new(phrases.map(phrase => phrase.char_list()))
+  fresh(index, typed.char_list()).map(((mistakes, rank)) => "{phrases[rank]} {mistakes}")
 }
 
 test "a wrong, missing, extra or swapped letter is one mistake, wherever it is" {
@@ -54,9 +54,10 @@ test "the longest text can match the longest phrase, even if its letters are all
 }
 
 test "a search agrees with the model" (words: List<List<Letter>>, word: List<Letter>) {
+  any_word = each(false, true)
   keys = model.distinct_keys(words)
   typed = model.spelled(word)
-  expect fresh(Frozen.of(Trie.new(keys)), typed) == model.best(keys, typed)
+  expect fresh(Index.new(keys, any_word), typed) == model.best(keys, typed, any_word)
 }
 
 test "every short text agrees with the model, on sparse lists and on dense ones" {
@@ -64,8 +65,19 @@ test "every short text agrees with the model, on sparse lists and on dense ones"
   var keys = model.all_words("abc", 7), rng = random.new(1)
   rng.shuffle(edit keys)
   keys.truncate(each(4, 15, 60))
-  trie = Frozen.of(Trie.new(keys))
-  for typed in model.all_words("abc", 7) { expect fresh(trie, typed) == model.best(keys, typed) }
+  index = Index.new(keys)
+  for typed in model.all_words("abc", 7) { expect fresh(index, typed) == model.best(keys, typed) }
+}
+
+test "with any word, every short text agrees with the model" {
+  set_time_limit(120s)
+  var keys = model.all_words("ab ", 8), rng = random.new(1)
+  rng.shuffle(edit keys)
+  keys.truncate(each(4, 15, 40))
+  index = Index.new(keys, any_word: true)
+  for typed in model.all_words("ab ", 6) {
+    expect fresh(index, typed) == model.best(keys, typed, any_word: true)
+  }
 }
 
 type Edit = append(Letter) | backspace | insert(u8, Letter) | paste(List<Letter>)
@@ -86,15 +98,16 @@ test "after any edits, each cut short at any step, the list is that of a fresh s
   words: List<List<Letter>>,
   changes: List<(Edit, u8)>,
 ) {
+  any_word = each(false, true)
   keys = model.distinct_keys(words)
-  trie = Frozen.of(Trie.new(keys))
-  var typed = List<Char>(), search = Search.new(trie, [])
+  index = Index.new(keys, any_word)
+  var typed = List<Char>(), search = Search.new(index, [])
   for (change, steps) in changes {
     typed = edited(typed, change)
     search.retype(typed)
     var finished = copy search
     found = finished.finish()
-    expect found == fresh(trie, typed) and found == model.best(keys, typed)
+    expect found == fresh(index, typed) and found == model.best(keys, typed, any_word)
 
     for _ in 0..steps % 32 {
       if not search.is_done() { search.step() }
@@ -106,8 +119,9 @@ test "with little room, and any edits, a search stays within it and finds the sa
   words: List<List<Letter>>,
   changes: List<(Edit, u8, u8)>,
 ) {
+  any_word = each(false, true)
   keys = model.distinct_keys(words)
-  var typed = List<Char>(), search = Search.new(Frozen.of(Trie.new(keys)), [])
+  var typed = List<Char>(), search = Search.new(Index.new(keys, any_word), [])
   for (change, turns, room) in changes {
     typed = edited(typed, change)
     search.retype(typed)
@@ -118,7 +132,7 @@ test "with little room, and any edits, a search stays within it and finds the sa
     }
 
     var finished = copy search
-    expect finished.finish() == model.best(keys, typed)
+    expect finished.finish() == model.best(keys, typed, any_word)
   }
 }
 
@@ -128,7 +142,7 @@ const empty_cells = 3 * 8 * 3
 // Returns a finished search that has kept at most `room` spots. Its first cells have hundreds.
 fn crowded_search(room: Size) -> (List<List<Char>>, Search) {
   keys = model.all_words("abcdefghij", 2).map(start => start + "xy".char_list() + start + start)
-  var search = Search.new(Frozen.of(Trie.new(keys)), "xyabwbc".char_list())
+  var search = Search.new(Index.new(keys), "xyabwbc".char_list())
   while not search.is_done() { search.take_turn(room) }
   (keys, search)
 }
@@ -162,15 +176,14 @@ fn Search.count_steps(edit self, typed: Str) -> Int {
 
 // For each number of mistakes, a search takes a step for each new cell, and one to rank.
 test "a keystroke pays only for its own letter, and a backspace for none" {
-  var search = Search.new(Frozen.of(Trie.new(["international".char_list()])), [])
+  var search = Search.new(Index.new(["international".char_list()]), [])
   expect search.count_steps("intrenatio") == 3 * (11 + 1)
   expect search.count_steps("intrenation") == 3 * (1 + 1)
   expect search.count_steps("intrenati") == 3
 }
 
 test "the work of a search that was cut short is reused too" {
-  var search =
-    Search.new(Frozen.of(Trie.new(["international".char_list()])), "intrenatio".char_list())
+  var search = Search.new(Index.new(["international".char_list()]), "intrenatio".char_list())
   for _ in 0..8 { search.step() }
   expect search.count_steps("intrenation") == 3 * (12 + 1) - 8
 }

@@ -11,7 +11,7 @@ pub type Session {
   is_skipping: Bool = false,  // whether the input is partway through a line that was too long
 }
   // The boxes search the same phrases that their matches are looked up in.
-  claim @boxes.trie.keys == @catalog.trie.keys
+  claim @boxes.index.scope() == @catalog.index.scope()
   claim @boxes.room == usual_room
 
 // Whether there's a suggestion for each of the answer's matches, in the same order.
@@ -23,7 +23,7 @@ spec fn shows_all(catalog: Catalog, suggestions: [Suggestion], answer: Answer) -
 pub data NotACommand {}
 
 pub fn Session.new(catalog: Catalog) -> Session {
-  Session { catalog, boxes: Boxes.new(catalog.trie, usual_room) }
+  Session { catalog, boxes: Boxes.new(catalog.index, usual_room) }
 }
 
 // Carries out each whole line, and returns how many bytes it used. A line that's too long is dealt

@@ -1,10 +1,8 @@
 // The ranks of the phrases that have the text inside them.
 fn ranks_with(phrases: [Str], text: Str, mistakes: Mistakes) -> List<Rank> {
   tails = Tails.new(Frozen.of(phrases.map(phrase => phrase.char_list())))
-  var alignments = Alignments.new(tails.trie, text.char_list())
-  for row in 0..=mistakes {
-    while alignments.missing_cells(row) > 0 { alignments.extend(row) }
-  }
+  var alignments = Alignments.new(tails.trie, Frozen.of(text.char_list()))
+  while alignments.missing_cells(mistakes) > 0 { alignments.extend(mistakes) }
 
   var ranks = List<Rank>(), rank = tails.best_from(alignments, mistakes, 0)
   while rank != no_phrase {

@@ -1,0 +1,120 @@
+// The work that's been done toward finding a text in each way, which the next text can reuse.
+import ./alignments { Alignments, Mistakes, too_many_spots }
+import ./index { Index }
+import ./phrases { Rank, no_phrase }
+import ./ranking { Match, Scope, Way }
+import ./tails { Tails }
+
+data WordFinder { tails: Frozen<Tails>, inside: Alignments }
+
+pub type Finder { starts: Alignments, words: WordFinder?, pub readonly saved_size: Int = 0 }
+  claim if @words is some(words) {
+    words.tails.keys == @starts.trie.keys
+      and words.inside.trie.keys == words.tails.trie.keys
+      and words.inside.typed == @starts.typed
+  }
+  claim @saved_size == @starts.saved_size + (@words?.inside.saved_size else 0)
+
+// Its parts share one copy of the text, since every box has one however short memory is.
+pub fn Finder.new(index: Index, take typed: List<Char>) -> Finder {
+  claim result.scope() == index.scope() and result.typed() == old typed and result.saved_size == 0
+
+  text = Frozen.of(typed)
+  words = index.words.map(found => WordFinder {
+    tails: found.tails,
+    inside: Alignments.new(found.tails.trie, text),
+  })
+
+  Finder { starts: Alignments.new(index.trie, text), words }
+}
+
+pub spec fn Finder.scope(self) -> Scope {
+  Scope { keys: @starts.trie.keys, any_word: @words is not none }
+}
+
+pub fn Finder.is_any_word(self) -> Bool { @words is not none }
+
+pub fn Finder.typed(self) -> [Char] { @starts.typed }
+
+spec fn Finder.has_same_task(self, before: Finder) -> Bool {
+  @scope() == before.scope() and @typed() == before.typed()
+}
+
+fn size_of(starts: Alignments, words: WordFinder?) -> Int {
+  starts.saved_size.checked_add(words?.inside.saved_size else 0) else too_many_spots()
+}
+
+pub fn Finder.retype(edit self, take typed: List<Char>) {
+  claim @scope() == (old self).scope() and @typed() == old typed
+  claim @saved_size <= old @saved_size
+
+  text = Frozen.of(typed)
+  if edit @words is some(words) { words.inside.retype(text) }
+  @starts.retype(text)
+  @saved_size = size_of(@starts, @words)
+}
+
+pub fn Finder.forget_all(edit self) {
+  claim @has_same_task(old self) and @saved_size == 0
+
+  @starts.forget_all()
+  if edit @words is some(words) { words.inside.forget_all() }
+  @saved_size = 0
+}
+
+// Forgets the cells that it's past until what's left fits in `room`, if it can.
+pub fn Finder.forget_passed(edit self, room: Size) {
+  claim @has_same_task(old self) and @missing_cells() == (old self).missing_cells()
+
+  @starts.forget_passed(max(room - (@words?.inside.saved_size else 0), 0))
+  if edit @words is some(words) {
+    words.inside.forget_passed(max(room - @starts.saved_size, 0))
+  }
+
+  @saved_size = size_of(@starts, @words)
+}
+
+pub spec fn Finder.missing_cells(self) -> Int {
+  claim 0 <= result <= (if @scope().any_word { 6 } else { 3 }) * (@typed().size + 1)
+
+  @starts.all_missing_cells()
+    + if @words is some(words) { words.inside.all_missing_cells() } else { 0 }
+}
+
+// Whether it can tell yet which phrases match in that way, with at most that many mistakes.
+pub fn Finder.is_ready(self, mistakes: Mistakes, way: Way) -> Bool {
+  if way is :start { return @starts.missing_cells(mistakes) == 0 }
+  words = @words else return true
+  words.inside.missing_cells(mistakes) == 0
+}
+
+// Takes one step toward being ready.
+pub fn Finder.advance(edit self, mistakes: Mistakes, way: Way) {
+  require not @is_ready(mistakes, way)
+  claim @has_same_task(old self) and @missing_cells() < (old self).missing_cells()
+
+  if way is :start {
+    @starts.extend(mistakes)
+  } else if edit @words is some(words) {
+    words.inside.extend(mistakes)
+  }
+
+  @saved_size = size_of(@starts, @words)
+}
+
+// Returns the best rank, from `from` on, of a phrase that matches in that way with at most that
+// many mistakes, or else `no_phrase`.
+pub fn Finder.best_from(self, mistakes: Mistakes, way: Way, from: Rank) -> Rank {
+  proved require @is_ready(mistakes, way)
+  claim result == no_phrase
+    or (from <= result and @scope().finds(@typed(), Match { rank: result, mistakes, way }))
+  claim every rank: Rank {
+    if from <= rank and @scope().finds(@typed(), Match { rank, mistakes, way }) {
+      result <= rank < no_phrase
+    }
+  }
+
+  if way is :start { return @starts.best_from(mistakes, from) }
+  words = @words else return no_phrase
+  words.tails.best_from(words.inside, mistakes, from)
+}
