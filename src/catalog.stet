@@ -19,22 +19,29 @@ spec fn are_runs_of(runs: [(Size, Size)], marked: [Size]) -> Bool {
     }
 }
 
+spec fn are_marks_of(found: Match, marked: [Size], typed: [Char], key: [Char]) -> Bool {
+  match found.way {
+    :start => is_marking(marked, typed, key, 0, found.mistakes)
+    :inside => marks.is_inside_marking(marked, typed, key, found.mistakes)
+  }
+}
+
 // Whether the suggestion has the match's phrase and mistakes, and marks that phrase for that text.
 pub spec fn Catalog.shows(self, suggestion: Suggestion, typed: [Char], found: Match) -> Bool {
   @phrases.get(found.rank) == suggestion.phrase
     and suggestion.mistakes == found.mistakes
     and found.rank < @index.trie.keys.size
     and any marked: List<Size> {
-      is_marking(marked, typed, @index.trie.keys[found.rank], 0, found.mistakes)
+      are_marks_of(found, marked, typed, @index.trie.keys[found.rank])
         and are_runs_of(suggestion.marks, marked)
     }
 }
 
 // `phrases` is in order of rank.
-pub fn Catalog.new(take phrases: List<Text>) -> Catalog {
-  claim result.phrases == old phrases
+pub fn Catalog.new(take phrases: List<Text>, any_word: Bool = false) -> Catalog {
+  claim result.phrases == old phrases and result.index.scope().any_word == any_word
 
-  index = Index.new(phrases.map(phrase => letters.folded(phrase)))
+  index = Index.new(phrases.map(phrase => letters.folded(phrase)), any_word)
   Catalog { phrases, index }
 }
 
@@ -45,9 +52,13 @@ pub fn Catalog.suggestion(self, typed: [Char], found: Match) -> Suggestion {
   claim never panics except ["deep recursion"]
 
   phrase = @phrases[found.rank]
-  marked = marks.positions(typed, letters.folded(phrase), found.mistakes)
-    else panic("the search found that this phrase is within that many mistakes")
-  proof marking.marks_are_typed(marked, typed, @index.trie.keys[found.rank], 0, found.mistakes, ' ')
+  key = letters.folded(phrase)
+  positions = match found.way {
+    :start => marks.positions(typed, key, found.mistakes)
+    :inside => marks.inside_positions(typed, key, found.mistakes)
+  }
+
+  marked = positions else panic("the search found that this phrase matches in that way")
   runs = marks.runs(marked).map(run => (run.start, run.end))
   prove are_runs_of(runs, marked)
   Suggestion { phrase, mistakes: found.mistakes, marks: runs }

@@ -1,4 +1,4 @@
-// suggest --listen HOST:PORT --phrases FILE
+// suggest --listen HOST:PORT --phrases FILE [--any-word]
 //
 // Suggests phrases for what's typed in search boxes. README.md describes the protocol.
 
@@ -14,12 +14,13 @@ import ./talk
 data Options is cli.Cli {
   listen: net.Address,  // where front ends connect
   phrases: cli.File,    // the list of phrases, with a count and then a phrase on each line
+  any_word: Bool,       // find a phrase by any of its words, and not just from its start
 }
 
 // The exit code is 2 for a bad option, and 1 for any other failure.
 fn main() {
-  Options { listen: address, phrases: file } = cli.read<Options>("suggest")
-  catalog = Catalog.new(phrases.parse(io.read(file.path())))
+  Options { listen: address, phrases: file, any_word } = cli.read<Options>("suggest")
+  catalog = Catalog.new(phrases.parse(io.read(file.path())), any_word)
   has_listened = listener.serve(
     address.host,
     address.port,

@@ -1,15 +1,17 @@
 // These tests run the real main on a simulated network and clock.
+import json
 import tasks
 import server/scenarios { checkpoint, send_sigterm, write_bytes }
+import ./protocol { Suggestion }
 
 with scenarios
 
 const places = "900 New York\n500 New Delhi\n300 Newark\n800 Paris\n40 Parma\n700 São Paulo\n"
 
-fn with_server(scenario: fn(), phrases: Str = places) {
+fn with_server(scenario: fn(), phrases: Str = places, options: [Str] = []) {
   scenarios.run(
     main,
-    settings: ["--listen", "127.0.0.1:8090", "--phrases", "places.txt"],
+    settings: ["--listen", "127.0.0.1:8090", "--phrases", "places.txt"] + options,
     files: [("places.txt", phrases)],
     scenario,
   )
@@ -43,6 +45,64 @@ test "marks count letters, and not bytes" {
     expect send("a", [`ask box 1 "sao pa"`])
       == [`suggest box 1 [{"phrase":"São Paulo","mistakes":1,"marks":[[0,1],[2,6]]}]`]
   })
+}
+
+const cities = """
+  9100 New York
+  6400 Los Angeles
+  5800 San Francisco
+  4900 New Delhi
+  3000 Cork
+  2500 Winston-Salem
+  2000 Walla Walla
+  1800 Delhi, New South Wales
+  900 Santa Ana San Jose
+  700 Salem
+  600 York
+  500 Yorktown
+  300 Wallasey
+  """
+
+// Types each text into one box, and expects those phrases, mistakes and marks.
+fn check_cities(options: [Str], cases: [(Str, Str)]) {
+  with_server(phrases: cities, options: options, () => {
+    for number, (text, expected) in cases {
+      [reply] = send("a", ["ask box {number} {json.quote(text)}"]) else panic("not one reply")
+      list = json.decode<List<Suggestion>>(reply.trim_prefix("suggest box {number} ")) catch _ {
+        panic("not a list of suggestions")
+      }
+
+      shown = list.map(one => "{one.phrase} {one.mistakes} {json.encode(one.marks)}")
+      expect shown.join("; ") == expected
+    }
+  })
+}
+
+test "with --any-word, a text is found from a later word, with the usual mistakes" {
+  check_cities(
+    ["--any-word"],
+    [
+      ("york", "York 0 [[0,4]]; Yorktown 0 [[0,4]]; New York 0 [[4,8]]; Cork 1 [[1,4]]"),
+      ("yrok", "York 1 [[0,4]]; Yorktown 1 [[0,4]]; New York 1 [[4,8]]"),
+      ("fransisco", "San Francisco 1 [[4,8],[9,13]]"),
+      ("cisco", ""),
+      ("walla", "Walla Walla 0 [[0,5]]; Wallasey 0 [[0,5]]"),
+      ("salem", "Salem 0 [[0,5]]; Winston-Salem 0 [[8,13]]"),
+      ("new south w", "Delhi, New South Wales 0 [[7,18]]"),
+      ("-", ""),
+    ],
+  )
+}
+
+test "without --any-word, a text is only found from the start" {
+  check_cities(
+    [],
+    [
+      ("york", "York 0 [[0,4]]; Yorktown 0 [[0,4]]; Cork 1 [[1,4]]"),
+      ("angeles", ""),
+      ("delhi new", "Delhi, New South Wales 1 [[0,5],[6,10]]"),
+    ],
+  )
 }
 
 test "of a burst of keystrokes, just each box's last is searched for" {

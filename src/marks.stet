@@ -4,25 +4,55 @@ import ./letters
 import ./marking { is_marking }
 import ./readings { fits }
 import ./spelling { is_within }
+import ./tails { is_inside, is_inside_at }
+import ./words { is_word_start }
 
 // A run of marked letters, from `start` up to but not including `end`.
 pub data Run { start: Size, end: Size }
 
-// Returns the positions in `key` of the typed letters, in rising order, or none if no prefix of it
-// is within that many mistakes. Swapped letters count as typed. Where a mistake can be explained in
-// several ways, this takes the one that leads to the most marks.
-pub fn positions(typed: [Char], key: [Char], mistakes: Mistakes) -> List<Size>? {
-  claim if result is some(marked) { is_marking(marked, typed, key, 0, mistakes) }
-  claim if is_within(typed, key, mistakes) { result is not none }
-  claim if typed.is_prefix_of(key) {
-    result is some(marked) and marked == range_list(0, typed.size)
+// Returns the positions in `key` of the typed letters, in rising order, or none if no prefix of its
+// letters from `start` on is within that many mistakes. Swapped letters count as typed. Where a
+// mistake can be explained in several ways, this takes the one that leads to the most marks.
+pub fn positions(typed: [Char], key: [Char], mistakes: Mistakes, start: Size = 0) -> List<Size>? {
+  require start <= key.size
+  claim if result is some(marked) { is_marking(marked, typed, key, start, mistakes) }
+  claim if is_within(typed, key[start..], mistakes) { result is not none }
+  claim if typed.is_prefix_of(key[start..]) {
+    result is some(marked) and marked == range_list(start, start + typed.size)
   }
 
-  prove if is_within(typed, key, mistakes) { fits(typed, key, 0, mistakes) } by {
-    readings.every_match_fits(typed, key, mistakes)
+  prove if is_within(typed, key[start..], mistakes) { fits(typed, key, start, mistakes) } by {
+    readings.every_match_fits(typed, key[start..], mistakes)
+    readings.in_whole_key(typed, key, start, 0, mistakes)
   }
 
-  positions_from(typed, key, 0, mistakes)
+  positions_from(typed, key, start, mistakes)
+}
+
+// Whether these are marks for the text from one of the key's later words, and it doesn't match from
+// an earlier one.
+pub spec fn is_inside_marking(marked: [Size], typed: [Char], key: [Char], mistakes: Int) -> Bool {
+  any start in 1..key.size {
+    is_word_start(key, start)
+      and is_marking(marked, typed, key, start, mistakes)
+      and every earlier in 0..start { not is_inside_at(typed, key, earlier, mistakes) }
+  }
+}
+
+// The same as `positions`, from the earliest of the key's later words that the text matches.
+pub fn inside_positions(typed: [Char], key: [Char], mistakes: Mistakes) -> List<Size>? {
+  claim if result is some(marked) { is_inside_marking(marked, typed, key, mistakes) }
+  claim if is_inside(typed, key, mistakes) { result is not none }
+
+  for start in 1..key.size {
+    invariant every earlier in 0..start { not is_inside_at(typed, key, earlier, mistakes) }
+
+    if words.starts_at(key, start) and positions(typed, key, mistakes, start) is some(marked) {
+      return marked
+    }
+  }
+
+  none
 }
 
 // `typed` is what remains to be matched against the key's letters from `start` on.
@@ -31,8 +61,8 @@ fn positions_from(typed: [Char], key: [Char], start: Size, mistakes: Mistakes) -
   decreases (mistakes, 0)
   claim if result is some(marked) { is_marking(marked, typed, key, start, mistakes) }
   claim if fits(typed, key, start, mistakes) { result is not none }
-  claim if start == 0 and typed.is_prefix_of(key) {
-    result is some(marked) and marked == range_list(0, typed.size)
+  claim if typed.is_prefix_of(key[start..]) {
+    result is some(marked) and marked == range_list(start, start + typed.size)
   }
 
   same = letters.shared_prefix_size(typed, key[start..])

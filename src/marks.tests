@@ -44,3 +44,14 @@ test "every match can be marked, with typed letters, and each mistake costs at m
     }
   }
 }
+
+fn inside(typed: Str, phrase: Str, mistakes: Mistakes) -> List<Size>? {
+  inside_positions(typed.char_list(), phrase.char_list(), mistakes)
+}
+
+test "of equally good inside matches, the earliest word is marked" {
+  expect inside("ab", "ab x ab ab", 0) == [5, 6]
+  expect inside("abc", "x abd abc", 0) == [6, 7, 8]
+  expect inside("abc", "x abd bac", 1) == [2, 3]
+  expect inside("ab", "ab xab", 0) is none
+}

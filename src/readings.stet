@@ -33,6 +33,21 @@ pub proof fn every_match_fits(typed: [Char], key: [Char], mistakes: Int) {
   }
 }
 
+// What fits in a key's letters from `start` on fits that much further along the whole key.
+pub proof fn in_whole_key(typed: [Char], key: [Char], start: Int, at: Int, mistakes: Int) {
+  require 0 <= start <= key.size, at >= 0
+  decreases (typed.size, max(mistakes, 0))
+  claim if fits(typed, key[start..], at, mistakes) { fits(typed, key, start + at, mistakes) }
+
+  if typed.size == 0 or mistakes < 0 { return }
+  in_whole_key(typed[1..], key, start, at + 1, mistakes)
+  if mistakes == 0 { return }
+  in_whole_key(typed[1..], key, start, at + 1, mistakes - 1)
+  in_whole_key(typed[1..], key, start, at, mistakes - 1)
+  in_whole_key(typed, key, start, at + 1, mistakes - 1)
+  if typed.size > 1 { in_whole_key(typed[2..], key, start, at + 2, mistakes - 1) }
+}
+
 // If the letters before `cut` align, and the rest fit after them, then the whole text fits.
 proof fn joined(typed: [Char], cut: Int, key: [Char], size: Int, before: Int, after: Int) {
   require 0 <= cut <= typed.size

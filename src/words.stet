@@ -7,6 +7,13 @@ pub spec fn is_word_start(key: [Char], at: Int) -> Bool {
   0 <= at < key.size and is_word_letter(key[at]) and (at == 0 or not is_word_letter(key[at - 1]))
 }
 
+pub fn starts_at(key: [Char], at: Size) -> Bool {
+  require at < key.size
+  claim result == is_word_start(key, at)
+
+  is_word_letter(key[at]) and (at == 0 or not is_word_letter(key[at - 1]))
+}
+
 // Returns where each word begins, in order.
 pub fn starts(key: [Char]) -> List<Size> {
   claim every at: Size { result.has(at) == is_word_start(key, at) }
@@ -14,16 +21,13 @@ pub fn starts(key: [Char]) -> List<Size> {
     every i in 0..j { result[i] < result[j] }
   }
 
-  var found = List<Size>(), is_in_word = false
-  for at, letter in key {
-    invariant is_in_word == (at > 0 and is_word_letter(key[at - 1]))
+  var found = List<Size>()
+  for at in 0..key.size {
     invariant every start: Size {
       found.has(start) == (start < at and is_word_start(key, start))
     }
 
-    was_in_word = is_in_word
-    is_in_word = is_word_letter(letter)
-    if is_in_word and not was_in_word { found.push(at) }
+    if starts_at(key, at) { found.push(at) }
   }
 
   found
