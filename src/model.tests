@@ -40,6 +40,37 @@ fn word_starts(key: [Char]) -> List<Int> {
     .filter(at => is_letter(key[at]) and (at == 0 or not is_letter(key[at - 1])))
 }
 
+fn word_at(key: [Char], start: Int) -> List<Char> {
+  var end = start
+  while end < key.size and is_letter(key[end]) { end += 1 }
+  copy key[start..end]
+}
+
+fn words(text: [Char]) -> List<List<Char>> { word_starts(text).map(at => word_at(text, at)) }
+
+// Tries every way of giving each typed word a different one that it begins.
+fn can_pair(typed: [List<Char>], free: [List<Char>]) -> Bool {
+  typed.is_empty() or any i in 0..free.size {
+    free[i].starts_with(typed[0]) and can_pair(typed[1..], free[..i] + free[i + 1..])
+  }
+}
+
+pub fn is_scattered(typed: [Char], key: [Char]) -> Bool {
+  not words(typed).is_empty() and can_pair(words(typed), words(key))
+}
+
+pub fn scattered_marks(typed: [Char], key: [Char]) -> List<Int> {
+  var marked = List<Int>()
+  for word in words(typed).sorted_by(one => -one.size) {
+    start = word_starts(key)
+        .first_where(at => not marked.has(at) and word_at(key, at).starts_with(word))
+      else panic("no word is free")
+    for i in 0..word.size { marked.push(start + i) }
+  }
+
+  marked.sorted()
+}
+
 // Returns the mistakes of the phrase's best match, its way (0 for start and 1 for inside), and
 // where it begins.
 pub fn best_match(typed: [Char], key: [Char], any_word: Bool) -> (Int, Int, Int) {

@@ -32,3 +32,14 @@ pub fn starts(key: [Char]) -> List<Size> {
 
   found
 }
+
+pub spec fn words_of(text: [Char]) -> [[Char]] {
+  text.split_where(letter => not is_word_letter(letter)).filter(word => word.size > 0)
+}
+
+pub fn split(text: [Char]) -> List<[Char]> {
+  claim result == words_of(text)
+  claim every word in result { word.size > 0 and word.all(letter => is_word_letter(letter)) }
+
+  text.split_where(letter => not is_word_letter(letter)).filter(word => word.size > 0)
+}

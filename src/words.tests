@@ -20,3 +20,6 @@ test "ignoring case never turns a letter of a word into a separator, or back" {
     expect is_word_letter(unicode.fold_char(letter)) == is_word_letter(letter)
   }
 }
+
+expect split(" new  york-".char_list()) == ["new".char_list(), "york".char_list()]
+expect split("-".char_list()).is_empty() and split([]).is_empty()
