@@ -122,6 +122,30 @@ test "while memory is exhausted, a box is answered and keeps nothing" {
   expect boxes.finish(:exhausted) == ["a 2"] and boxes.saved("a") == 0
 }
 
+// Each word is in thousands of phrases, and they're never together.
+fn boxes_with_long_scans(room: Room) -> Boxes {
+  phrases = List.filled_by(8000, i => "{if i % 2 == 0 { "red" } else { "blue" }} {i}")
+  Boxes.new(Index.new(phrases.map(phrase => phrase.char_list()), any_word: true), room)
+}
+
+test "a long scan takes turns and can be replaced, however little room there is" {
+  memory = each(Memory.all)
+  var boxes = boxes_with_long_scans(each(usual_room, Room { own: 2, spare: 0 }))
+  _ = boxes.enter("slow", 1, "red blue")
+  while not boxes.open["slow"].search.is_scanning() { _ = boxes.step(memory) }
+
+  _ = boxes.enter("quick", 1, "")
+  while boxes.step(memory) is none {
+    expect boxes.line[0] == "quick" or boxes.saved("slow") <= boxes.room.own
+  }
+
+  expect boxes.open["slow"].search.is_scanning() and not boxes.is_mid_turn
+  expect memory is not :exhausted or boxes.saved("slow") == 0
+
+  _ = boxes.enter("slow", 2, "red")
+  expect boxes.finish(memory) == ["slow 2"]
+}
+
 type Name = left | middle | right
 type Event = ask(Name, u8, List<Letter>) | garble(Name, u8) | close(Name) | steps(u8, Memory)
 

@@ -5,6 +5,7 @@ import ./marking { is_marking }
 import ./marks
 import ./protocol { Suggestion }
 import ./ranking { Match, is_match }
+import ./scattering
 
 pub type Catalog { pub readonly phrases: List<Text>, pub readonly index: Index }
   // A rank means the same phrase in both.
@@ -23,6 +24,7 @@ spec fn are_marks_of(found: Match, marked: [Size], typed: [Char], key: [Char]) -
   match found.way {
     :start => is_marking(marked, typed, key, 0, found.mistakes)
     :inside => marks.is_inside_marking(marked, typed, key, found.mistakes)
+    :scattered => scattering.is_scattered_marking(marked, typed, key)
   }
 }
 
@@ -56,6 +58,7 @@ pub fn Catalog.suggestion(self, typed: [Char], found: Match) -> Suggestion {
   positions = match found.way {
     :start => marks.positions(typed, key, found.mistakes)
     :inside => marks.inside_positions(typed, key, found.mistakes)
+    :scattered => scattering.positions(typed, key)
   }
 
   marked = positions else panic("the search found that this phrase matches in that way")

@@ -3,15 +3,18 @@ import ./alignments { Alignments, Mistakes, too_many_spots }
 import ./index { Index }
 import ./phrases { Rank, no_phrase }
 import ./ranking { Match, Scope, Way }
+import ./scan { Scan }
 import ./tails { Tails }
 
-data WordFinder { tails: Frozen<Tails>, inside: Alignments }
+data WordFinder { tails: Frozen<Tails>, inside: Alignments, scan: Scan }
 
 pub type Finder { starts: Alignments, words: WordFinder?, pub readonly saved_size: Int = 0 }
   claim if @words is some(words) {
     words.tails.keys == @starts.trie.keys
       and words.inside.trie.keys == words.tails.trie.keys
       and words.inside.typed == @starts.typed
+      and words.scan.postings.keys == @starts.trie.keys
+      and words.scan.typed == @starts.typed
   }
   claim @saved_size == @starts.saved_size + (@words?.inside.saved_size else 0)
 
@@ -23,6 +26,7 @@ pub fn Finder.new(index: Index, take typed: List<Char>) -> Finder {
   words = index.words.map(found => WordFinder {
     tails: found.tails,
     inside: Alignments.new(found.tails.trie, text),
+    scan: Scan.new(found.postings, text),
   })
 
   Finder { starts: Alignments.new(index.trie, text), words }
@@ -49,13 +53,18 @@ pub fn Finder.retype(edit self, take typed: List<Char>) {
   claim @saved_size <= old @saved_size
 
   text = Frozen.of(typed)
-  if edit @words is some(words) { words.inside.retype(text) }
+  if edit @words is some(words) {
+    words.inside.retype(text)
+    words.scan.retype(text)
+  }
+
   @starts.retype(text)
   @saved_size = size_of(@starts, @words)
 }
 
+// Forgets every cell. A scan takes no room, so it keeps its place.
 pub fn Finder.forget_all(edit self) {
-  claim @has_same_task(old self) and @saved_size == 0
+  claim @has_same_task(old self) and @saved_size == 0 and @unscanned() == (old self).unscanned()
 
   @starts.forget_all()
   if edit @words is some(words) { words.inside.forget_all() }
@@ -65,6 +74,7 @@ pub fn Finder.forget_all(edit self) {
 // Forgets the cells that it's past until what's left fits in `room`, if it can.
 pub fn Finder.forget_passed(edit self, room: Size) {
   claim @has_same_task(old self) and @missing_cells() == (old self).missing_cells()
+  claim @unscanned() == (old self).unscanned()
 
   @starts.forget_passed(max(room - (@words?.inside.saved_size else 0), 0))
   if edit @words is some(words) {
@@ -81,40 +91,53 @@ pub spec fn Finder.missing_cells(self) -> Int {
     + if @words is some(words) { words.inside.all_missing_cells() } else { 0 }
 }
 
+// The number of phrases that the scan has yet to pass.
+pub spec fn Finder.unscanned(self) -> Int {
+  claim result >= 0
+
+  if @words is some(words) { words.scan.postings.keys.size - words.scan.next } else { 0 }
+}
+
 // Whether it can tell yet which phrases match in that way, with at most that many mistakes.
 pub fn Finder.is_ready(self, mistakes: Mistakes, way: Way) -> Bool {
   if way is :start { return @starts.missing_cells(mistakes) == 0 }
   words = @words else return true
-  words.inside.missing_cells(mistakes) == 0
+  if way is :inside { words.inside.missing_cells(mistakes) == 0 } else { words.scan.is_done() }
 }
 
 // Takes one step toward being ready.
 pub fn Finder.advance(edit self, mistakes: Mistakes, way: Way) {
   require not @is_ready(mistakes, way)
-  claim @has_same_task(old self) and @missing_cells() < (old self).missing_cells()
+  claim @has_same_task(old self)
+  claim if way is :scattered {
+    @unscanned() < (old self).unscanned()
+  } else {
+    @missing_cells() < (old self).missing_cells() and @unscanned() == (old self).unscanned()
+  }
 
   if way is :start {
     @starts.extend(mistakes)
   } else if edit @words is some(words) {
-    words.inside.extend(mistakes)
+    if way is :inside { words.inside.extend(mistakes) } else { words.scan.step() }
   }
 
   @saved_size = size_of(@starts, @words)
 }
 
 // Returns the best rank, from `from` on, of a phrase that matches in that way with at most that
-// many mistakes, or else `no_phrase`.
+// many mistakes, or else `no_phrase`. It may not know of more than will fill a list.
 pub fn Finder.best_from(self, mistakes: Mistakes, way: Way, from: Rank) -> Rank {
-  proved require @is_ready(mistakes, way)
+  proved require @is_ready(mistakes, way) and (way is not :scattered or mistakes == 0)
   claim result == no_phrase
     or (from <= result and @scope().finds(@typed(), Match { rank: result, mistakes, way }))
   claim every rank: Rank {
     if from <= rank and @scope().finds(@typed(), Match { rank, mistakes, way }) {
-      result <= rank < no_phrase
+      result <= rank < no_phrase or @scope().fills_list(@typed(), mistakes, way, from)
     }
   }
 
   if way is :start { return @starts.best_from(mistakes, from) }
   words = @words else return no_phrase
+  if way is :scattered { return words.scan.best_from(from) }
   words.tails.best_from(words.inside, mistakes, from)
 }

@@ -94,6 +94,22 @@ test "with --any-word, a text is found from a later word, with the usual mistake
   )
 }
 
+test "with --any-word, words are found in any order, and above every corrected phrase" {
+  check_cities(
+    ["--any-word"],
+    [
+      ("delhi new", "New Delhi 0 [[0,3],[4,9]]; Delhi, New South Wales 0 [[0,5],[7,10]]"),
+      ("new d", "New Delhi 0 [[0,5]]; Delhi, New South Wales 0 [[0,1],[7,10]]; New York 1 [[0,4]]"),
+      ("wa wa", "Walla Walla 0 [[0,2],[6,8]]"),
+      ("san santa", "Santa Ana San Jose 0 [[0,5],[10,13]]"),
+      ("s san", "Santa Ana San Jose 0 [[0,3],[10,11]]"),
+      (" new  york ", "New York 0 [[0,3],[4,8]]"),
+      ("SALEM/Win", "Winston-Salem 0 [[0,3],[8,13]]"),
+      ("yrok new", ""),
+    ],
+  )
+}
+
 test "without --any-word, a text is only found from the start" {
   check_cities(
     [],

@@ -71,11 +71,12 @@ pub fn scattered_marks(typed: [Char], key: [Char]) -> List<Int> {
   marked.sorted()
 }
 
-// Returns the mistakes of the phrase's best match, its way (0 for start and 1 for inside), and
-// where it begins.
+// Returns the mistakes of the phrase's best match, its way (0 for start, 1 for inside and 2 for
+// scattered), and where it begins.
 pub fn best_match(typed: [Char], key: [Char], any_word: Bool) -> (Int, Int, Int) {
   var best = (distance(typed, key), 0, 0)
   if not any_word { return best }
+  if best.0 > 0 and is_scattered(typed, key) { best = (0, 2, 0) }
   for at in word_starts(key) {
     if at > 0 and (distance(typed, key[at..]), 1, at) < best {
       best = (distance(typed, key[at..]), 1, at)

@@ -1,13 +1,14 @@
 // Which phrases a text should get, and in what order. search.stet is proved to find just these.
 import ./alignments { Mistakes }
 import ./phrases { Rank }
+import ./scattering { is_scattered }
 import ./spelling { is_within }
 import ./tails { is_inside }
 
 pub const max_matches = 5
 
 // The ways in which a phrase can match, the best first.
-pub type Way = start | inside
+pub type Way = start | inside | scattered
 
 pub data Match { rank: Rank, mistakes: Mistakes, way: Way }
 
@@ -24,6 +25,16 @@ pub spec fn Scope.finds(self, typed: [Char], found: Match) -> Bool {
   found.rank < @keys.size and match found.way {
     :start => is_within(typed, @keys[found.rank], found.mistakes)
     :inside => @any_word and is_inside(typed, @keys[found.rank], found.mistakes)
+    :scattered => @any_word and found.mistakes == 0 and is_scattered(typed, @keys[found.rank])
+  }
+}
+
+// Whether enough of the phrases before `end` match like that to fill a list.
+pub spec fn Scope.fills_list(self, typed: [Char], mistakes: Mistakes, way: Way, end: Rank) -> Bool {
+  any ranks: List<Rank> {
+    ranks.size == max_matches
+      and ranks.all_distinct(rank => rank)
+      and every rank in ranks { rank < end and @finds(typed, Match { rank, mistakes, way }) }
   }
 }
 

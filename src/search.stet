@@ -25,6 +25,7 @@ pub type Search {
   claim @mistakes <= allowance(@finder.typed())
     or (@mistakes == allowance(@finder.typed()) + 1 and @way is :start)
   claim @way is :start or @finder.scope().any_word
+  claim @way is not :scattered or @mistakes == 0
   claim is_best_before(@finder.scope(), @finder.typed(), @taken, grade_of(@mistakes, @way), 0)
 
 pub fn Search.new(index: Index, take typed: List<Char>) -> Search {
@@ -62,14 +63,20 @@ pub fn Search.matches(self) -> [Match] {
   @taken
 }
 
-// The most steps that the search may yet take: one for each missing cell, and one to rank each
-// grade.
+// The most steps that the search may yet take: one for each missing cell and unscanned phrase, and
+// one to rank each grade.
 pub spec fn Search.steps_left(self) -> Int {
   claim result >= 0 and (@scope().any_word or result <= 3 * (@typed().size + 2))
 
   if not @scope().any_word { return @finder.missing_cells() + 3 - @mistakes }
-  @finder.missing_cells() + grade_of(3, :start) - grade_of(@mistakes, @way)
+
+  // A scan may forget every cell, so until it's over they're all still to come.
+  cells = if @way is :scattered { 0 } else { @finder.missing_cells() }
+  repeats = if @mistakes == 0 { 6 * (@typed().size + 1) } else { 0 }
+  cells + repeats + @finder.unscanned() + grade_of(3, :start) - grade_of(@mistakes, @way)
 }
+
+pub fn Search.is_scanning(self) -> Bool { @way is :scattered and not @finder.is_ready(0, @way) }
 
 // Takes one step, and forgets what it can until its saved work fits in `room`. It only keeps more
 // than that if it isn't done, and would otherwise lose its place.
@@ -77,10 +84,15 @@ pub fn Search.step_within(edit self, room: Size) {
   require not @is_done()
   claim @scope() == (old self).scope() and @typed() == (old self).typed()
   claim if @is_done() { @saved_size() <= room } else { @steps_left() < (old self).steps_left() }
+  claim if (old self).is_scanning() and @is_scanning() { @saved_size() <= room }
 
+  was_scanning = @is_scanning()
   @step()
   @finder.forget_passed(room)
-  if @is_done() and @saved_size() > room { @finder.forget_all() }
+
+  // A long scan uses no cells, and keeping them would make the other boxes wait for all of it.
+  can_forget = @is_done() or (was_scanning and @is_scanning())
+  if can_forget and @saved_size() > room { @finder.forget_all() }
 }
 
 pub fn Search.step(edit self) {
@@ -92,6 +104,8 @@ pub fn Search.step(edit self) {
   add_matches(edit @taken, @finder, @mistakes, @way)
   if @way is :start and @finder.is_any_word() {
     @way = :inside
+  } else if @way is :inside and @mistakes == 0 {
+    @way = :scattered
   } else {
     (@mistakes, @way) = (@mistakes + 1, :start)
   }
@@ -100,7 +114,7 @@ pub fn Search.step(edit self) {
 // Adds the most popular phrases whose best match is of that grade, while there's room.
 fn add_matches(edit taken: List<Match>, finder: Finder, mistakes: Mistakes, way: Way) {
   spec grade = grade_of(mistakes, way)
-  proved require finder.is_ready(mistakes, way)
+  proved require finder.is_ready(mistakes, way) and (way is not :scattered or mistakes == 0)
   proved require is_best_before(finder.scope(), finder.typed(), taken, grade, 0)
   claim is_best_before(finder.scope(), finder.typed(), taken, grade + 1, 0)
 

@@ -80,6 +80,20 @@ test "with any word, every short text agrees with the model" {
   }
 }
 
+test "five scattered matches are enough, when some of them have matched in better ways" {
+  keys = ["a b", "x a b", "b a", "b x a", "a x b", "b a x", "x b a"].map(key => key.char_list())
+  expect fresh(Index.new(keys, any_word: true), "a b".char_list())
+    == [(0, 0), (0, 1), (0, 2), (0, 3), (0, 4)]
+}
+
+test "corrections are still found after a long scan that had to forget its cells" {
+  keys = List.filled_by(2000, i => "{if i % 2 == 0 { "red" } else { "blue" }} {i}".char_list())
+    + ["x red bleu", "red glue", "blue red"].map(key => key.char_list())
+  var search = Search.new(Index.new(keys, any_word: true), "red blue".char_list())
+  while not search.is_done() { search.take_turn(0) }
+  expect search.finish() == [(0, 2002), (1, 2001), (1, 2000)]
+}
+
 type Edit = append(Letter) | backspace | insert(u8, Letter) | paste(List<Letter>)
 
 fn edited(typed: [Char], change: Edit) -> List<Char> {
@@ -180,6 +194,14 @@ test "a keystroke pays only for its own letter, and a backspace for none" {
   expect search.count_steps("intrenatio") == 3 * (11 + 1)
   expect search.count_steps("intrenation") == 3 * (1 + 1)
   expect search.count_steps("intrenati") == 3
+}
+
+// There are six rows of cells, seven grades to rank, and one step to scan.
+test "with any word, a keystroke still pays only for its own letter" {
+  var search = Search.new(Index.new(["the international".char_list()], any_word: true), [])
+  expect search.count_steps("intrenatio") == 6 * 11 + 7 + 1
+  expect search.count_steps("intrenation") == 6 + 7
+  expect search.count_steps("intrenati") == 7 + 1
 }
 
 test "the work of a search that was cut short is reused too" {

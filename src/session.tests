@@ -1,3 +1,7 @@
+import json
+import random
+import ./marks
+import ./model
 import ./protocol { max_line_size }
 
 // Feeds `input` to a session in pieces, as a connection would, and then finishes the searches.
@@ -49,4 +53,37 @@ test "wherever the limit falls, a reply has its request's number, however the li
 
 test "a long line that isn't a request is an error" {
   expect replies(each("", "close ") + "x".repeat(5000), 1000) fails NotACommand {}
+}
+
+// The positions of the marked letters, as the model finds them for the phrase's best match.
+fn expected_marks(typed: [Char], key: [Char]) -> List<Int> {
+  (mistakes, way, start) = model.best_match(typed, key, any_word: true)
+  if way == 2 { return model.scattered_marks(typed, key) }
+
+  // An inside match is marked as a start match would be, if the phrase began there.
+  marked = marks.positions(typed, key[start..], mistakes) else panic("a match has no marks")
+  marked.map(at => start + at)
+}
+
+test "with any word, each keystroke is shown the best matches' marks, whatever came before" {
+  set_time_limit(120s)
+  var keys = model.all_words("ab -", 7).filter(key => key.size > 4), rng = random.new(1)
+  rng.shuffle(edit keys)
+  keys.truncate(each(5, 30))
+  catalog = Catalog.new(keys.map(key => key.map(letter => "{letter}").join("")), any_word: true)
+  var session = Session.new(catalog)
+  for number, typed in model.all_words("ab ", 6).sorted() {
+    _ = session.receive("ask a {number} \"{typed.map(letter => "{letter}").join("")}\"\n")
+    while session.has_work() { session.step() }
+    reply = session.take_output()
+    shown = json.decode<List<Suggestion>>(reply.trim_prefix("suggest a {number} "))
+    expected = model.best(keys, typed, any_word: true)
+    expect shown.size == expected.size
+    for i, (mistakes, rank) in expected {
+      expect shown[i].phrase == catalog.phrases[rank] and shown[i].mistakes == mistakes
+      marked =
+        shown[i].marks.flat_map(((start, end)) => List.filled_by(end - start, n => start + n))
+      expect marked == expected_marks(typed, keys[rank])
+    }
+  }
 }
