@@ -80,12 +80,28 @@ fn add_word(edit lists: List<List<Rank>>, rank: Rank, key: [Char], start: Size) 
   }
 }
 
-// The phrases from `from` on that may have a word that begins with this one.
-fn Postings.listed(self, word: [Char], from: Rank) -> [Rank] {
+fn Postings.slot_for(self, word: [Char]) -> Size {
+  claim result == slot_of(hash_of(word), @lists.size) and result < @lists.size
+
   var hash: u64 = 0
-  for letter in word { hash = mixed(hash, letter) }
-  list = @lists[slot(hash, @lists.size)]
-  list[list.partition_point(rank => rank < from)..]
+  for at, letter in word {
+    invariant hash == hash_of(word[..at])
+
+    hash = mixed(hash, letter)
+  }
+
+  slot(hash, @lists.size)
+}
+
+// Returns the ranks from `from` on.
+fn skip_to(ranks: [Rank], from: Rank) -> [Rank] {
+  ranks[ranks.partition_point(rank => rank < from)..]
+}
+
+// Keeps just the ranks that `list` has too. None of them is as high as `end`.
+fn keep_shared(edit ranks: List<Rank>, list: [Rank], end: Rank) {
+  near = list[..list.partition_point(rank => rank < end)]
+  ranks.retain(rank => skip_to(near, rank).first() == rank)
 }
 
 // The candidates that were found before `end`.
@@ -106,13 +122,17 @@ pub fn Postings.candidates(self, typed_words: [[Char]], from: Rank, size: Size) 
     }
   }
 
-  lists = typed_words.map(word => @listed(word, from))
-  rarest = lists.min_by(list => list.size) else panic("there's a word")
-  end = rarest.get(size) else Rank(@keys.size)
-  var ranks = copy rarest.first_items(size)
-  for list in lists {
-    near = list[..list.partition_point(rank => rank < end)]
-    ranks.retain(rank => near.get(near.partition_point(other => other < rank)) == rank)
+  // A word that's typed again has the same list.
+  var slots = typed_words.map(word => @slot_for(word))
+  slots.sort()
+  slots.dedup()
+
+  lists = slots.map(at => skip_to(@lists[at], from))
+  rarest = lists.find_min_by(list => list.size) else panic("there's a word")
+  end = lists[rarest].get(size) else Rank(@keys.size)
+  var ranks = copy lists[rarest].first_items(size)
+  for i, list in lists {
+    if i != rarest { keep_shared(edit ranks, list, end) }
   }
 
   Batch { ranks, end }

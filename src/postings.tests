@@ -31,6 +31,6 @@ test "the rarest word sets the work, and words that are never together leave no 
   postings = Postings.new(Frozen.of(phrases.map(phrase => phrase.char_list())))
   expect postings.all_candidates("re fo".char_list(), 10) == ([1000], 1)
 
-  // A batch ends at one word's eleventh phrase, which is 21 ranks on if it began at the other's.
-  expect postings.all_candidates("red blue".char_list(), 10) == ([], 1001.ceil_div(21))
+  // Each batch passes ten of blue's 500 phrases.
+  expect postings.all_candidates("red blue".char_list(), 10) == ([], 50)
 }

@@ -47,7 +47,10 @@ pub fn place(typed_words: [[Char]], key: [Char]) -> List<Size>? {
     is_placing(places, typed_words, key) and is_first_choice(places, typed_words, key)
   }
 
-  var free = words.starts(key), places = List.filled(typed_words.size, Size(0))
+  var free = words.starts(key)
+  if free.size < typed_words.size { return none }
+
+  var places = List.filled(typed_words.size, Size(0))
   for i in longest_first(typed_words) {
     choice = try free.find_where(at => key[at..].starts_with(typed_words[i]))
     places[i] = free.remove(choice)
