@@ -1,4 +1,5 @@
 // Sorts phrases into groups by their prefixes. Each group becomes a node of the trie.
+import ./keys { Keys }
 import ./phrases { Rank, no_phrase }
 
 // The phrases that share a prefix, which has `depth` letters and ends in `letter`.
@@ -41,12 +42,12 @@ pub spec fn is_split(keys: [[Char]], group: Group, size: Int, children: [Group])
 }
 
 // The group for the empty prefix, whose letter means nothing.
-pub fn everything(keys: [[Char]]) -> Group {
-  require keys.size < no_phrase
+pub fn everything(keys: Keys) -> Group {
+  require keys.count() < no_phrase
   claim result.depth == 0
-  claim every rank: Rank { result.ranks.has(rank) == (rank < keys.size) }
+  claim every rank: Rank { result.ranks.has(rank) == (rank < keys.all.size) }
 
-  Group { depth: 0, letter: '\0', ranks: List.filled_by(keys.size, rank => Rank(rank)) }
+  Group { depth: 0, letter: '\0', ranks: List.filled_by(keys.count(), rank => Rank(rank)) }
 }
 
 pub fn Group.best(self) -> Rank {
@@ -55,29 +56,29 @@ pub fn Group.best(self) -> Rank {
   @ranks.min() else no_phrase
 }
 
-pub fn endings(keys: [[Char]], group: Group, size: Size) -> List<Rank> {
-  proved require every rank in group.ranks { rank < keys.size }
-  claim are_endings(keys, group, size, result)
+pub fn endings(keys: Keys, group: Group, size: Size) -> List<Rank> {
+  proved require every rank in group.ranks { rank < keys.all.size }
+  claim are_endings(keys.all, group, size, result)
 
-  var ranks = group.ranks.filter(rank => keys[rank].size <= size)
+  var ranks = group.ranks.filter(rank => keys.at(rank).size <= size)
   ranks.sort()
   ranks
 }
 
 // Counts the letters after the group's prefix that all of its keys share, as far as a u8 can.
-pub fn shared_run(keys: [[Char]], group: Group) -> u8 {
-  proved require every rank in group.ranks { rank < keys.size }
+pub fn shared_run(keys: Keys, group: Group) -> u8 {
+  proved require every rank in group.ranks { rank < keys.all.size }
   require not group.ranks.is_empty()
-  spec first = keys[group.ranks[0]]
+  spec first = keys.all[group.ranks[0]]
   claim every at in group.depth..group.depth + result {
-    at < first.size and every rank in group.ranks { has_letter(keys, rank, at, first[at]) }
+    at < first.size and every rank in group.ranks { has_letter(keys.all, rank, at, first[at]) }
   }
 
   var size: u8 = 0
   while size < u8.max_value() {
     at = group.depth + size
-    letter = keys[group.ranks[0]].get(at) else break
-    if group.ranks[1..].any(rank => keys[rank].get(at) != letter) { break }
+    letter = keys.at(group.ranks[0]).get(at) else break
+    if group.ranks[1..].any(rank => keys.at(rank).get(at) != letter) { break }
     size += 1
   }
 
@@ -86,17 +87,17 @@ pub fn shared_run(keys: [[Char]], group: Group) -> u8 {
 
 data Continuation { rank: Rank, letter: Char }
 
-pub fn split(keys: [[Char]], group: Group, size: Size) -> List<Group> {
-  proved require every rank in group.ranks { rank < keys.size }
-  claim is_split(keys, group, size, result)
+pub fn split(keys: Keys, group: Group, size: Size) -> List<Group> {
+  proved require every rank in group.ranks { rank < keys.all.size }
+  claim is_split(keys.all, group, size, result)
 
   var longer = group.ranks
-    .filter(rank => keys[rank].size > size)
-    .map(rank => Continuation { rank, letter: keys[rank][size] })
+    .filter(rank => keys.at(rank).size > size)
+    .map(rank => Continuation { rank, letter: keys.at(rank)[size] })
   longer.sort_by_int(next => Int(next.letter))
 
   prove every rank in group.ranks {
-    if keys[rank].size > size {
+    if keys.all[rank].size > size {
       any next in longer { next.rank == rank }
     }
   }

@@ -1,8 +1,9 @@
 // An index of each phrase from each of its later words on, to find a text inside the phrases.
 import ./alignments { Alignments, Mistakes }
+import ./keys { Tail, is_tail }
 import ./phrases { Rank, no_phrase }
 import ./spelling { is_within }
-import ./trie { Tail, Trie, is_tail }
+import ./trie { Trie }
 import ./words { is_word_start }
 
 // Whether the text matches from the first letter of a word that begins further along the key.

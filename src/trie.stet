@@ -5,19 +5,11 @@
 // would take room in proportion to the square of its length. So there a node is followed by a run
 // of the letters that all of its keys share, which is read from a phrase and isn't stored again.
 import ./groups { Group, are_endings, has_letter, is_least, is_split }
+import ./keys { Keys, Tail, are_within, is_tail }
 import ./phrases { Rank, no_phrase }
 
 pub type Node = u32
 pub const root: Node = 0
-
-// A phrase's letters from `start` on.
-pub data Tail { phrase: Rank, start: u16 }
-
-pub spec fn is_tail(phrases: [List<Char>], tail: Tail, key: [Char]) -> Bool {
-  tail.phrase < phrases.size
-    and tail.start <= phrases[tail.phrase].size
-    and key == phrases[tail.phrase][tail.start..]
-}
 
 data Run { phrase: Rank, start: u16, size: u8 }
 
@@ -123,28 +115,29 @@ pub fn Trie.new(keys: [List<Char>]) -> Trie {
   require keys.size < no_phrase
   claim result.keys == keys
 
-  build(keys.map(key => key[..]), Frozen.of([]), [])
+  build(Keys.whole(keys), Frozen.of([]))
 }
 
-pub fn Trie.of_tails(take phrases: Frozen<List<List<Char>>>, tails: [Tail]) -> Trie {
+pub fn Trie.of_tails(phrases: Frozen<List<List<Char>>>, tails: [Tail]) -> Trie {
   require tails.size < no_phrase
+  proved require are_within(tails, phrases)
   claim result.keys.size == tails.size
-  claim every rank, tail in tails { is_tail(old phrases, tail, result.keys[rank]) }
+  claim every rank, tail in tails { is_tail(phrases, tail, result.keys[rank]) }
 
-  build(tails.map(tail => phrases[tail.phrase][tail.start..]), phrases, tails)
+  build(Keys.of_tails(phrases, tails), phrases)
 }
 
-// `tails` says where in `phrases` each key is, or is empty for a trie without runs.
-fn build(keys: [[Char]], take phrases: Frozen<List<List<Char>>>, tails: [Tail]) -> Trie {
-  require keys.size < no_phrase
-  proved require tails.size == 0 or tails.size == keys.size
-  proved require every rank, tail in tails { is_tail(phrases, tail, keys[rank]) }
+fn build(source: Keys, take phrases: Frozen<List<List<Char>>>) -> Trie {
+  spec keys = source.all
+  require source.count() < no_phrase
+  proved require source.tails is none or source.phrases == phrases
   claim result.keys == keys
 
-  everything = groups.everything(keys)
+  everything = groups.everything(source)
   var letters: List<Char> = [everything.letter], best: List<Rank> = [everything.best()]
   var runs = List<Run>(), endings = List<Rank>()
   var ending_starts: List<u32> = [0], child_starts: List<Node> = [1]
+  endings.reserve(source.count())
   spec first = everything
   spec var all: [Group] = [first]
   var waiting = Deque.of([everything])
@@ -155,20 +148,20 @@ fn build(keys: [[Char]], take phrases: Frozen<List<List<Char>>>, tails: [Tail]) 
     invariant done >= 0 and links(child_starts, runs, keys, all) and child_starts[done] == all.size
     invariant ending_starts.size == done + 1 and ending_starts[done] == endings.size
     invariant lists_endings(ending_starts, endings, runs, keys, all)
-    invariant runs.size == (if tails.size == 0 { 0 } else { done })
+    invariant runs.size == (if source.tails is some(tails) and tails.size > 0 { done } else { 0 })
     invariant are_shared(runs, phrases, keys, all)
     invariant waiting.items() == all[done..]
 
     var size = group.depth
-    if not tails.is_empty() {
+    if source.tails is some(tails) and not tails.is_empty() {
       tail = tails[group.ranks[0]]
-      run_size = groups.shared_run(keys, group)
+      run_size = groups.shared_run(source, group)
       runs.push(Run { phrase: tail.phrase, start: u16(tail.start + group.depth), size: run_size })
       size += run_size
     }
 
-    children = groups.split(keys, group, size)
-    endings.append(groups.endings(keys, group, size))
+    children = groups.split(source, group, size)
+    endings.append(groups.endings(source, group, size))
     ending_starts.push(u32(endings.size))
     letters.append(children.map(child => child.letter))
     best.append(children.map(child => child.best()))
