@@ -93,6 +93,10 @@ fn follow(trie: Trie, spot: Spot, letter: Char, edit found: List<Spot>) {
     return
   }
 
+  if spot.skipped == 1 and not trie.has_runs() {
+    return follow_children(trie, spot, letter, edit found)
+  }
+
   (start, end) = trie.children(spot.node)
   for node in start..end {
     invariant every rank: Rank, size: Int {
@@ -103,6 +107,29 @@ fn follow(trie: Trie, spot: Spot, letter: Char, edit found: List<Spot>) {
     }
 
     follow(trie, Spot { node, skipped: spot.skipped - 1 }, letter, edit found)
+  }
+}
+
+// Most of a costly search is spent here, where looking for runs would make it a third slower.
+fn follow_children(trie: Trie, spot: Spot, letter: Char, edit found: List<Spot>) {
+  proved require is_in(trie, spot) and spot.skipped == 1 and not trie.has_runs()
+  proved require are_valid(trie, found, 0)
+  claim are_valid(trie, found, 0)
+  claim every rank: Rank, size: Int {
+    reaches(trie, found, rank, size)
+      == (reaches(trie, old found, rank, size) or leads_on(trie, [spot], letter, rank, size))
+  }
+
+  (start, end) = trie.children(spot.node)
+  for child in start..end {
+    invariant every rank: Rank, size: Int {
+      reaches(trie, found, rank, size)
+        == (reaches(trie, old found, rank, size)
+          or (leads_on(trie, [spot], letter, rank, size)
+            and any earlier in start..child { trie.holds(earlier, rank) }))
+    }
+
+    if trie.child(child, letter) is some(node) { found.push(Spot { node, skipped: 0 }) }
   }
 }
 

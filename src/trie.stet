@@ -183,6 +183,8 @@ fn build(source: Keys, take phrases: Frozen<List<List<Char>>>) -> Trie {
   }
 }
 
+pub fn Trie.has_runs(self) -> Bool { not @runs.is_empty() }
+
 // Returns the letter that's so far along the node's run, or none if the run ends before that.
 pub fn Trie.run_letter(self, node: Node, along: u8) -> Char? {
   require @has(node)
