@@ -6,9 +6,10 @@ const memory_limit: Setting = "600M"
 const admitted = 18
 const max_boxes = 2000
 
-fn main() {
-  stem = "z".repeat(255)
-  with_server(["a", "b", "c", "d", "e"].map(last => stem + last), memory_limit, port => {
+// Every phrase is the stem and one more letter, so it's one mistake from what's typed.
+fn check_full_house(stem: Str, any_word: Bool) {
+  phrases = ["a", "b", "c", "d", "e"].map(last => stem + last)
+  with_server(phrases, memory_limit, any_word: any_word, port => {
     var fronts = List.filled_by(admitted, _ => connect(port))
     for edit front in fronts {
       for i in 0..max_boxes { front.socket.add(ask(i.zero_pad(64), 1, stem + "z")) }
@@ -23,4 +24,9 @@ fn main() {
       if front.reply().number != 2 { panic("a box got the wrong reply") }
     }
   })
+}
+
+fn main() {
+  check_full_house("z".repeat(255), any_word: false)
+  check_full_house("z ".repeat(127) + "z", any_word: true)
 }

@@ -33,6 +33,7 @@ pub fn with_server<T, E>(
   phrases: [Text],
   memory_limit: Setting,
   check: fn(net.Port) -> T fails E,
+  any_word: Bool = false,
 ) -> T {
   program = Env.get("PROGRAM") else panic("PROGRAM isn't set")
   port = settings.port("PORT") else panic("PORT isn't set")
@@ -40,7 +41,9 @@ pub fn with_server<T, E>(
   for phrase in phrases { file.add("{1_000_000 / rng.between(1, 100_000)} {phrase}\n") }
   io.save("phrases.txt", file)
 
-  command = exec.any_program(program, ["--listen", "127.0.0.1:{port}", "--phrases", "phrases.txt"])
+  var options: List<Text> = ["--listen", "127.0.0.1:{port}", "--phrases", "phrases.txt"]
+  if any_word { options.push("--any-word") }
+  command = exec.any_program(program, options)
   limit = exec.EnvVar { name: "STET_MEMORY", value: memory_limit }
   start = exec.Start { output: :pipe, error: :inherit, settings: [limit] }
   :started(server) = exec.start(command, start) else panic("the server didn't start")
