@@ -47,7 +47,7 @@ pub fn Keys.count(self) -> Size {
 }
 
 pub fn Keys.at(self, rank: Rank) -> [Char] {
-  proved require rank < @all.size
+  require rank < @count()
   claim result == @all[rank]
 
   tails = @tails else return @phrases[rank]

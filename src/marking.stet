@@ -27,6 +27,11 @@ pub spec fn is_marking(marked: [Size], typed: [Char], key: [Char], at: Int, mist
   is_right or is_wrong or is_extra or is_missing or is_swapped
 }
 
+pub spec fn are_in_order(marked: [Size], key: [Char]) -> Bool {
+  (every mark in marked { mark < key.size })
+    and every i in 1..marked.size { marked[i - 1] < marked[i] }
+}
+
 // The marks rise, and end within the phrase and near the length of the text.
 pub spec fn stay_near(marked: [Size], typed: [Char], key: [Char], at: Int, mistakes: Int) -> Bool {
   (every mark in marked { at <= mark < key.size and mark < at + typed.size + mistakes })

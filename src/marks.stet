@@ -1,7 +1,7 @@
 // Finds which of a phrase's letters were typed.
 import ./alignments { Mistakes }
 import ./letters
-import ./marking { is_marking }
+import ./marking { are_in_order, is_marking }
 import ./readings { fits }
 import ./spelling { is_within }
 import ./tails { is_inside, is_inside_at }
@@ -15,7 +15,10 @@ pub data Run { start: Size, end: Size }
 // mistake can be explained in several ways, this takes the one that leads to the most marks.
 pub fn positions(typed: [Char], key: [Char], mistakes: Mistakes, start: Size = 0) -> List<Size>? {
   require start <= key.size
-  claim if result is some(marked) { is_marking(marked, typed, key, start, mistakes) }
+  claim if result is some(marked) {
+    is_marking(marked, typed, key, start, mistakes) and are_in_order(marked, key)
+  }
+
   claim if is_within(typed, key[start..], mistakes) { result is not none }
   claim if typed.is_prefix_of(key[start..]) {
     result is some(marked) and marked == range_list(start, start + typed.size)
@@ -26,7 +29,9 @@ pub fn positions(typed: [Char], key: [Char], mistakes: Mistakes, start: Size = 0
     readings.in_whole_key(typed, key, start, 0, mistakes)
   }
 
-  positions_from(typed, key, start, mistakes)
+  marked = try positions_from(typed, key, start, mistakes)
+  proof marking.marks_are_typed(marked, typed, key, start, mistakes, ' ')
+  marked
 }
 
 // Whether these are marks for the text from one of the key's later words, and it doesn't match from
@@ -41,7 +46,10 @@ pub spec fn is_inside_marking(marked: [Size], typed: [Char], key: [Char], mistak
 
 // The same as `positions`, from the earliest of the key's later words that the text matches.
 pub fn inside_positions(typed: [Char], key: [Char], mistakes: Mistakes) -> List<Size>? {
-  claim if result is some(marked) { is_inside_marking(marked, typed, key, mistakes) }
+  claim if result is some(marked) {
+    is_inside_marking(marked, typed, key, mistakes) and are_in_order(marked, key)
+  }
+
   claim if is_inside(typed, key, mistakes) { result is not none }
 
   for start in 1..key.size {

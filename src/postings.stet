@@ -3,7 +3,7 @@
 // A beginning's hash chooses its list, and no letters are stored. So a list may also have phrases
 // that are only there for another beginning, and every candidate still has to be tried.
 import ./phrases { Rank, no_phrase }
-import ./scattering { begins }
+import ./scattering { begins, has_words }
 import ./words { is_word_letter, is_word_start }
 
 fn mixed(hash: u64, letter: Char) -> u64 { (hash +% u64(Int(letter))) *% 0x9e37_79b9_7f4a_7c15 }
@@ -32,31 +32,40 @@ pub spec fn is_rising(ranks: [Rank]) -> Bool {
   }
 }
 
-// Whether the phrase is listed for each beginning of the word that starts there.
-spec fn lists_word(lists: [List<Rank>], rank: Int, key: [Char], start: Int) -> Bool {
-  lists.size > 0 and start >= 0 and every end in start + 1..=key.size {
+// Whether the phrase is listed for each beginning of the word at `start`, that ends before `limit`.
+spec fn lists_word(lists: [List<Rank>], rank: Rank, key: [Char], start: Int, limit: Int) -> Bool {
+  lists.size > 0 and start >= 0 and every end in start + 1..=min(limit, key.size) {
     if is_word(key[start..end]) {
-      any listed in lists[slot_of(hash_of(key[start..end]), lists.size)] { listed == rank }
+      lists[slot_of(hash_of(key[start..end]), lists.size)].has(rank)
     }
   }
 }
 
-// Whether just the first `count` phrases are listed, in order, and each for all of its words.
-spec fn lists_phrases(lists: [List<Rank>], keys: [List<Char>], count: Int) -> Bool {
-  lists.size > 0
-    and count <= keys.size
-    and (every list in lists {
-      is_rising(list) and every rank in list { rank < count }
-    })
-    and every rank in 0..count {
-      every start in 0..keys[rank].size {
-        if is_word_start(keys[rank], start) { lists_word(lists, rank, keys[rank], start) }
-      }
-    }
+spec fn lists_phrase(lists: [List<Rank>], rank: Rank, key: [Char]) -> Bool {
+  every start in 0..key.size {
+    if is_word_start(key, start) { lists_word(lists, rank, key, start, key.size) }
+  }
+}
+
+// Whether each list is in order, and has only the first `count` phrases.
+spec fn are_in_order(lists: [List<Rank>], count: Int) -> Bool {
+  lists.size > 0 and every list in lists {
+    is_rising(list) and every rank in list { rank < count }
+  }
+}
+
+// Whether each list still has all that it had.
+spec fn has_grown(lists: [List<Rank>], before: [List<Rank>]) -> Bool {
+  lists.size == before.size and every i in 0..lists.size {
+    every rank in before[i] { lists[i].has(rank) }
+  }
 }
 
 pub type Postings { pub readonly keys: Frozen<List<List<Char>>>, lists: List<List<Rank>> }
-  claim @keys.size < no_phrase and lists_phrases(@lists, @keys, @keys.size)
+  claim @keys.size < no_phrase and are_in_order(@lists, @keys.size)
+  claim every rank: Rank {
+    if rank < @keys.size { lists_phrase(@lists, rank, @keys[rank]) }
+  }
 
 pub fn Postings.new(take keys: Frozen<List<List<Char>>>) -> Postings {
   require keys.size < no_phrase
@@ -64,17 +73,53 @@ pub fn Postings.new(take keys: Frozen<List<List<Char>>>) -> Postings {
 
   var lists = List.filled(keys.size + 1, List<Rank>())
   for rank, key in keys.value {
-    for start in words.starts(key) { add_word(edit lists, Rank(rank), key, start) }
+    invariant are_in_order(lists, rank)
+    invariant every done: Rank {
+      if done < rank { lists_phrase(lists, done, keys[done]) }
+    }
+
+    add_phrase(edit lists, Rank(rank), key)
   }
 
   Postings { keys, lists }
 }
 
+fn add_phrase(edit lists: List<List<Rank>>, rank: Rank, key: [Char]) {
+  proved require are_in_order(lists, rank + 1)
+  claim are_in_order(lists, rank + 1) and has_grown(lists, old lists)
+  claim lists_phrase(lists, rank, key)
+
+  for start in 0..key.size {
+    invariant are_in_order(lists, rank + 1) and has_grown(lists, old lists)
+    invariant every done in 0..start {
+      if is_word_start(key, done) { lists_word(lists, rank, key, done, key.size) }
+    }
+
+    if words.starts_at(key, start) { add_word(edit lists, rank, key, start) }
+  }
+}
+
 fn add_word(edit lists: List<List<Rank>>, rank: Rank, key: [Char], start: Size) {
+  proved require are_in_order(lists, rank + 1) and start < key.size
+  claim are_in_order(lists, rank + 1) and has_grown(lists, old lists)
+  claim lists_word(lists, rank, key, start, key.size)
+
   var hash: u64 = 0
   for at in start..key.size {
-    if not is_word_letter(key[at]) { return }
+    invariant are_in_order(lists, rank + 1) and has_grown(lists, old lists)
+    invariant hash == hash_of(key[start..at]) and lists_word(lists, rank, key, start, at)
+
+    if not is_word_letter(key[at]) {
+      prove every end in at + 1..=key.size {
+        key[start..end][at - start] == key[at] and not is_word(key[start..end])
+      }
+
+      return
+    }
+
     hash = mixed(hash, key[at])
+    prove key[start..at + 1][..at - start] == key[start..at]
+    prove hash == hash_of(key[start..at + 1])
     edit list = lists[slot(hash, lists.size)]
     if list.last() != rank { list.push(rank) }
   }
@@ -95,13 +140,75 @@ fn Postings.slot_for(self, word: [Char]) -> Size {
 
 // Returns the ranks from `from` on.
 fn skip_to(ranks: [Rank], from: Rank) -> [Rank] {
+  proved require is_rising(ranks)
+  claim is_rising(result)
+    and every rank: Rank { result.has(rank) == (rank >= from and ranks.has(rank)) }
+
   ranks[ranks.partition_point(rank => rank < from)..]
 }
 
-// Keeps just the ranks that `list` has too. None of them is as high as `end`.
+fn lists_rank(ranks: [Rank], rank: Rank) -> Bool {
+  ranks.get(ranks.partition_point(other => other < rank)) == rank
+}
+
+// Keeps just the ranks before `end` that `list` has too.
 fn keep_shared(edit ranks: List<Rank>, list: [Rank], end: Rank) {
+  proved require is_rising(ranks) and is_rising(list)
+  claim is_rising(ranks)
+  claim every rank: Rank {
+    ranks.has(rank) == ((old ranks).has(rank) and rank < end and list.has(rank))
+  }
+
   near = list[..list.partition_point(rank => rank < end)]
-  ranks.retain(rank => skip_to(near, rank).first() == rank)
+  prove is_rising(near) and every rank: Rank { near.has(rank) == (rank < end and list.has(rank)) }
+  prove every rank: Rank { lists_rank(near, rank) == near.has(rank) }
+  ranks.retain(rank => lists_rank(near, rank))
+}
+
+// Returns each typed word's list, from `from` on. A word that's typed again adds no other.
+fn Postings.lists_for(self, typed_words: [[Char]], from: Rank) -> List<[Rank]> {
+  proved require typed_words.size > 0 and every word in typed_words { is_word(word) }
+  claim result.size > 0
+  claim every list in result {
+    is_rising(list) and every rank in list { from <= rank < @keys.size }
+  }
+
+  claim every rank: Rank {
+    if from <= rank < @keys.size and has_words(typed_words, @keys[rank]) {
+      every list in result { list.has(rank) }
+    }
+  }
+
+  var slots = typed_words.map(word => @slot_for(word))
+  slots.sort()
+  slots.dedup()
+  prove every at in slots {
+    any word in typed_words { at == slot_of(hash_of(word), @lists.size) }
+  }
+
+  prove every rank: Rank {
+    if rank < @keys.size and has_words(typed_words, @keys[rank]) {
+      every word in typed_words { @lists[slot_of(hash_of(word), @lists.size)].has(rank) }
+    }
+  } by {
+    is_listed(@lists, rank, @keys[rank], typed_words)
+  }
+
+  slots.map(at => skip_to(@lists[at], from))
+}
+
+proof fn is_listed(lists: [List<Rank>], rank: Rank, key: [Char], typed_words: [[Char]]) {
+  require lists.size > 0, lists_phrase(lists, rank, key), has_words(typed_words, key)
+  require every word in typed_words { is_word(word) }
+  claim every word in typed_words { lists[slot_of(hash_of(word), lists.size)].has(rank) }
+
+  prove every word in typed_words {
+    every at in 0..key.size {
+      if begins(word, key, at) {
+        key[at..at + word.size] == word and lists[slot_of(hash_of(word), lists.size)].has(rank)
+      }
+    }
+  }
 }
 
 // The candidates that were found before `end`.
@@ -114,24 +221,20 @@ pub fn Postings.candidates(self, typed_words: [[Char]], from: Rank, size: Size) 
   proved require typed_words.size > 0 and every word in typed_words { is_word(word) }
   claim from < result.end <= @keys.size
   claim is_rising(result.ranks) and every rank in result.ranks { from <= rank < result.end }
-  claim every rank in from..result.end {
-    if every word in typed_words {
-      any at in 0..@keys[rank].size { begins(word, @keys[rank], at) }
-    } {
-      result.ranks.has(rank)
-    }
+  claim every rank: Rank {
+    if from <= rank < result.end and has_words(typed_words, @keys[rank]) { result.ranks.has(rank) }
   }
 
-  // A word that's typed again has the same list.
-  var slots = typed_words.map(word => @slot_for(word))
-  slots.sort()
-  slots.dedup()
-
-  lists = slots.map(at => skip_to(@lists[at], from))
+  lists = @lists_for(typed_words, from)
   rarest = lists.find_min_by(list => list.size) else panic("there's a word")
   end = lists[rarest].get(size) else Rank(@keys.size)
   var ranks = copy lists[rarest].first_items(size)
   for i, list in lists {
+    invariant is_rising(ranks) and every rank in ranks { from <= rank < end }
+    invariant every rank: Rank {
+      if from <= rank < end and has_words(typed_words, @keys[rank]) { ranks.has(rank) }
+    }
+
     if i != rarest { keep_shared(edit ranks, list, end) }
   }
 

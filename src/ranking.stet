@@ -84,6 +84,64 @@ pub spec fn is_best(scope: Scope, typed: [Char], list: [Match]) -> Bool {
   is_best_before(scope, typed, list, grade_of(allowance(typed) + 1, :start), 0)
 }
 
+// A list that has room already has each phrase that matches before that grade and that rank.
+pub proof fn has_earlier(
+  scope: Scope,
+  typed: [Char],
+  list: [Match],
+  grade: Int,
+  rank: Int,
+  earlier: Match,
+) {
+  require is_best_before(scope, typed, list, grade, rank), list.size < max_matches
+  decreases earlier.grade()
+  claim if scope.finds(typed, earlier) and earlier.is_before(grade, rank) {
+    any found in list { found.rank == earlier.rank }
+  }
+
+  prove every better: Match {
+    if better.rank == earlier.rank
+        and better.grade() < earlier.grade()
+        and scope.finds(typed, better)
+        and earlier.is_before(grade, rank) {
+      any found in list { found.rank == earlier.rank }
+    }
+  } by {
+    has_earlier(scope, typed, list, grade, rank, better)
+  }
+}
+
+// So it can't have passed enough matches to fill it.
+pub proof fn has_passed_few(
+  scope: Scope,
+  typed: [Char],
+  list: [Match],
+  mistakes: Mistakes,
+  way: Way,
+  from: Rank,
+) {
+  spec grade = grade_of(mistakes, way)
+
+  require is_best_before(scope, typed, list, grade, from), list.size < max_matches
+
+  claim not scope.fills_list(typed, mistakes, way, from)
+
+  spec shown = list.map(found => found.rank)
+  prove every rank: Rank {
+    if rank < from and scope.finds(typed, Match { rank, mistakes, way }) { shown.has(rank) }
+  } by {
+    has_earlier(scope, typed, list, grade, from, Match { rank, mistakes, way })
+  }
+
+  prove every ranks: List<Rank> {
+    if ranks.all_distinct(rank => rank) and every rank in ranks { shown.has(rank) } {
+      ranks.size < max_matches
+    }
+  } by {
+    pigeonhole(ranks, rank => rank, shown)
+  }
+}
+
 // A text has only one best list, so a search that reuses work gives that of a fresh one.
 pub proof fn best_is_unique(scope: Scope, typed: [Char], a: [Match], b: [Match]) {
   require is_best(scope, typed, a), is_best(scope, typed, b)

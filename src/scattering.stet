@@ -1,4 +1,7 @@
 // A scattered match, in which each typed word begins a different word of the phrase.
+part proofs/scattering
+
+import ./marking { are_in_order }
 import ./words { is_word_start, words_of }
 
 pub spec fn begins(word: [Char], key: [Char], at: Int) -> Bool {
@@ -22,6 +25,13 @@ pub spec fn is_scattered(typed: [Char], key: [Char]) -> Bool {
   words_of(typed).size > 0 and can_place(words_of(typed), key)
 }
 
+// Whether each typed word begins one of the key's, though perhaps the same one as another.
+pub spec fn has_words(typed_words: [[Char]], key: [Char]) -> Bool {
+  every word in typed_words {
+    any at in 0..key.size { begins(word, key, at) }
+  }
+}
+
 // Whether a typed word only passed over one that it begins if a word at least as long took that.
 spec fn is_first_choice(places: [Size], typed_words: [[Char]], key: [Char]) -> Bool {
   every i, word in typed_words {
@@ -33,9 +43,17 @@ spec fn is_first_choice(places: [Size], typed_words: [[Char]], key: [Char]) -> B
   }
 }
 
+// Returns each typed word's index once, with the longest word's first.
 fn longest_first(typed_words: [[Char]]) -> List<Size> {
+  claim every i: Size { result.has(i) == (i < typed_words.size) }
+  claim every j in 0..result.size {
+    every i in 0..j {
+      result[i] != result[j] and typed_words[result[i]].size >= typed_words[result[j]].size
+    }
+  }
+
   var order = List.filled_by(typed_words.size, i => Size(i))
-  order.sort_by(i => -typed_words[i].size)
+  order.sort_by_int(i => -typed_words[i].size)
   order
 }
 
@@ -48,14 +66,35 @@ pub fn place(typed_words: [[Char]], key: [Char]) -> List<Size>? {
   }
 
   var free = words.starts(key)
+  proof needs_a_word_each(typed_words, key, free)
   if free.size < typed_words.size { return none }
 
   var places = List.filled(typed_words.size, Size(0))
-  for i in longest_first(typed_words) {
+  order = longest_first(typed_words)
+  for turn, i in order {
+    spec done = order[..turn]
+
+    invariant are_placed(done, places, typed_words, key)
+    invariant are_free(free, done, places, key)
+    invariant if can_place(typed_words, key) { can_finish(done, places, typed_words, key) }
+
+    prove every other in 0..typed_words.size {
+      if done.has(other) {
+        other != i and typed_words[other].size >= typed_words[i].size
+      } else {
+        typed_words[other].size <= typed_words[i].size
+      }
+    }
+
+    proof some_word_is_free(free, done, places, typed_words, key, i)
     choice = try free.find_where(at => key[at..].starts_with(typed_words[i]))
+    proof take_first_choice(free, done, places, typed_words, key, i, choice)
+    proof any_choice_will_do(done, places, typed_words, key, i, free[choice])
+    prove order[..turn + 1] == done + [i]
     places[i] = free.remove(choice)
   }
 
+  prove is_placing(places, typed_words, key)
   places
 }
 
@@ -75,11 +114,42 @@ pub spec fn is_scattered_marking(marked: [Size], typed: [Char], key: [Char]) -> 
 // Returns the positions in `key` of the typed words' letters, in rising order.
 pub fn positions(typed: [Char], key: [Char]) -> List<Size>? {
   claim if is_scattered(typed, key) { result is not none }
-  claim if result is some(marked) { is_scattered_marking(marked, typed, key) }
+  claim if result is some(marked) {
+    is_scattered_marking(marked, typed, key) and are_in_order(marked, key)
+  }
 
   typed_words = words.split(typed)
   places = try place(typed_words, key)
-  List
-    .filled_by(key.size, at => Size(at))
-    .filter(at => any i in 0..places.size { places[i] <= at < places[i] + typed_words[i].size })
+  var marked = List<Size>()
+  for at in 0..key.size {
+    invariant every mark: Size {
+      marked.has(mark) == (mark < at and is_covered(mark, places, typed_words))
+    }
+
+    invariant every i in 1..marked.size { marked[i - 1] < marked[i] }
+
+    is_typed = any i in 0..places.size { places[i] <= at < places[i] + typed_words[i].size }
+    if is_typed { marked.push(at) }
+  }
+
+  prove every at: Size { marked.has(at) == is_covered(at, places, words_of(typed)) }
+  prove is_placing(places, words_of(typed), key) and is_first_choice(places, words_of(typed), key)
+  marked
+}
+
+// A phrase that has the narrower text's words has the wider one's too.
+pub proof fn narrower_matches_less(narrower: [[Char]], wider: [[Char]], key: [Char]) {
+  require wider.size <= narrower.size, every i, word in wider { word.is_prefix_of(narrower[i]) }
+  claim if can_place(narrower, key) { can_place(wider, key) }
+
+  prove every places: List<Size> {
+    if is_placing(places, narrower, key) { can_place(wider, key) }
+  } by {
+    prove is_placing(places[..wider.size], wider, key)
+  }
+}
+
+// A phrase that matches has each typed word at the beginning of one of its own.
+pub proof fn has_each_word(typed_words: [[Char]], key: [Char]) {
+  claim if can_place(typed_words, key) { has_words(typed_words, key) }
 }

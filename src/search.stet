@@ -113,21 +113,42 @@ pub fn Search.step(edit self) {
 
 // Adds the most popular phrases whose best match is of that grade, while there's room.
 fn add_matches(edit taken: List<Match>, finder: Finder, mistakes: Mistakes, way: Way) {
+  spec scope = finder.scope()
+  spec typed = finder.typed()
   spec grade = grade_of(mistakes, way)
   proved require finder.is_ready(mistakes, way) and (way is not :scattered or mistakes == 0)
-  proved require is_best_before(finder.scope(), finder.typed(), taken, grade, 0)
-  claim is_best_before(finder.scope(), finder.typed(), taken, grade + 1, 0)
+  proved require is_best_before(scope, typed, taken, grade, 0)
+  claim is_best_before(scope, typed, taken, grade + 1, 0)
 
   var from: Rank = 0
   while taken.size < max_matches {
-    invariant is_best_before(finder.scope(), finder.typed(), taken, grade, from)
+    invariant is_best_before(scope, typed, taken, grade, from)
     decreases no_phrase - from
 
+    proof ranking.has_passed_few(scope, typed, taken, mistakes, way, from)
     rank = finder.best_from(mistakes, way, from)
+    prove every other: Match {
+      if other.grade() == grade and other.rank >= from and scope.finds(typed, other) {
+        rank <= other.rank < no_phrase
+      }
+    } by {
+      prove other == Match { rank: other.rank, mistakes, way }
+    }
+
     if rank == no_phrase { return }
 
     // A phrase that's been taken has a better match.
-    if not taken.any(found => found.rank == rank) { taken.push(Match { rank, mistakes, way }) }
+    is_new = not taken.any(found => found.rank == rank)
+    prove every better: Match {
+      if better.rank == rank and better.grade() < grade and scope.finds(typed, better) {
+        not is_new
+      }
+    } by {
+      ranking.has_earlier(scope, typed, taken, grade, from, better)
+    }
+
+    prove is_new == is_match(scope, typed, Match { rank, mistakes, way })
+    if is_new { taken.push(Match { rank, mistakes, way }) }
     from = rank + 1
   }
 }
