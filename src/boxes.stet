@@ -205,6 +205,11 @@ pub fn Boxes.step(edit self, memory: Memory = :ample) -> Answer? {
     @line.items() == before.line.items()[1..] + if result is none { [first] } else { [] }
   }
 
+  // A scan for scattered words gives way after each step, however long it is.
+  claim if before.open[first].search.is_scanning() and @open[first].search.is_scanning() {
+    not @is_mid_turn
+  }
+
   // However short of room the box is, a newer request can replace this one after any step.
   claim Search.step.calls.size == 1
 

@@ -171,3 +171,70 @@ pub proof fn exact_comes_first(scope: Scope, typed: [Char], list: [Match], at: I
   spelling.no_mistakes_is_a_prefix(typed, scope.keys[exact])
   prove is_match(scope, typed, Match { rank: exact, mistakes: 0, way: :start })
 }
+
+// With --any-word, if a list shows a corrected phrase, every phrase that has all the typed words is
+// above it.
+pub proof fn all_words_come_first(scope: Scope, typed: [Char], list: [Match], at: Int, rank: Rank) {
+  require scope.any_word, is_best(scope, typed, list), 0 <= at < list.size, list[at].mistakes > 0
+  require rank < scope.keys.size, is_scattered(typed, scope.keys[rank])
+  claim any above in list[..at] { above.rank == rank }
+
+  prove scope.finds(typed, Match { rank, mistakes: 0, way: :scattered })
+  prove is_match(scope, typed, Match { rank, mistakes: 0, way: :start })
+    or is_match(scope, typed, Match { rank, mistakes: 0, way: :inside })
+    or is_match(scope, typed, Match { rank, mistakes: 0, way: :scattered })
+}
+
+// A phrase that starts with exactly what was typed has the same place with --any-word as without.
+pub proof fn exact_keeps_its_place(
+  keys: [List<Char>],
+  typed: [Char],
+  without: [Match],
+  with_option: [Match],
+  at: Int,
+) {
+  require is_best(Scope { keys, any_word: false }, typed, without)
+  require is_best(Scope { keys, any_word: true }, typed, with_option)
+  require 0 <= at < without.size,
+    typed.size <= Int.max_value(),
+    typed.is_prefix_of(keys[without[at].rank])
+  claim with_option.get(at) == without[at]
+
+  spelling.no_mistakes_is_a_prefix(typed, keys[without[at].rank])
+  prove Scope { keys, any_word: false }.finds(typed, Match {
+    rank: without[at].rank,
+    mistakes: 0,
+    way: :start,
+  })
+
+  prove without[at].grade() == 0
+  same_exact_start(keys, typed, without, with_option, at)
+}
+
+proof fn same_exact_start(keys: [List<Char>], typed: [Char], a: [Match], b: [Match], at: Int) {
+  spec plain = Scope { keys, any_word: false }
+  spec wide = Scope { keys, any_word: true }
+
+  require is_best(plain, typed, a), is_best(wide, typed, b), 0 <= at < a.size, a[at].grade() == 0
+  decreases at
+
+  claim every i in 0..=at { b.get(i) == a[i] }
+
+  if at > 0 { same_exact_start(keys, typed, a, b, at - 1) }
+  prove every found: Match {
+    if found.grade() == 0 {
+      is_match(plain, typed, found) == is_match(wide, typed, found)
+    }
+  }
+
+  prove is_match(wide, typed, a[at])
+  prove at < b.size and not a[at].beats(b[at])
+  prove is_match(plain, typed, b[at])
+}
+
+pub proof fn no_phrase_is_shown_twice(scope: Scope, typed: [Char], list: [Match]) {
+  require is_best(scope, typed, list)
+  claim every j in 0..list.size {
+    every i in 0..j { list[i].rank != list[j].rank }
+  }
+}

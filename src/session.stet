@@ -90,6 +90,13 @@ pub fn Session.step(edit self, memory: Memory = :ample) {
       and shows_all(old @catalog, suggestions, answer)
   }
 
+  // A suggestion, marks included, depends on nothing but the text and its match.
+  claim before protocol.suggest_line(_, suggestions) {
+    last Boxes.step returned some(answer) and every i, found in answer.matches {
+      suggestions.get(i) == (old @catalog).suggestion(answer.typed, found)
+    }
+  }
+
   claim if last protocol.suggest_line returned line {
     @output == old @output + line
   } else {
