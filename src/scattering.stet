@@ -52,9 +52,13 @@ fn longest_first(typed_words: [[Char]]) -> List<Size> {
     }
   }
 
-  var order = List.filled_by(typed_words.size, i => Size(i))
-  order.sort_by_int(i => -typed_words[i].size)
-  order
+  var sized = List.filled_by(typed_words.size, i => (Size(i), Size(typed_words[i].size)))
+  sized.sort_by_int(((_, size)) => -size)
+  prove every i in 0..typed_words.size {
+    any pair in sized { pair.0 == i }
+  }
+
+  sized.map(((i, _)) => i)
 }
 
 // Returns where in the key each typed word goes, or none if they can't all be placed. Longer words
@@ -94,7 +98,8 @@ pub fn place(typed_words: [[Char]], key: [Char]) -> List<Size>? {
     places[i] = free.remove(choice)
   }
 
-  prove is_placing(places, typed_words, key)
+  prove are_placed(order, places, typed_words, key)
+  proof all_are_placed(order, places, typed_words, key)
   places
 }
 

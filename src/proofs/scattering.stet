@@ -142,3 +142,12 @@ proof fn any_choice_will_do(
     prove is_placing(traded, typed_words, key) and agrees(traded, done + [i], next)
   }
 }
+
+proof fn all_are_placed(done: [Size], places: [Size], typed_words: [[Char]], key: [Char]) {
+  require are_placed(done, places, typed_words, key)
+  require every i in 0..typed_words.size {
+    any other in done { other == i }
+  }
+
+  claim is_placing(places, typed_words, key) and is_first_choice(places, typed_words, key)
+}
