@@ -53,8 +53,6 @@ pub fn inside_positions(typed: [Char], key: [Char], mistakes: Mistakes) -> List<
   claim if is_inside(typed, key, mistakes) { result is not none }
 
   for start in 1..key.size {
-    invariant every earlier in 0..start { not is_inside_at(typed, key, earlier, mistakes) }
-
     if words.starts_at(key, start) and positions(typed, key, mistakes, start) is some(marked) {
       return marked
     }

@@ -32,7 +32,7 @@ pub spec fn is_rising(ranks: [Rank]) -> Bool {
   }
 }
 
-// Whether the phrase is listed for each beginning of the word at `start`, that ends before `limit`.
+// Whether the phrase is listed for each beginning of the word at `start`, as far as `limit`.
 spec fn lists_word(lists: [List<Rank>], rank: Rank, key: [Char], start: Int, limit: Int) -> Bool {
   lists.size > 0 and start >= 0 and every end in start + 1..=min(limit, key.size) {
     if is_word(key[start..end]) {
@@ -73,7 +73,6 @@ pub fn Postings.new(take keys: Frozen<List<List<Char>>>) -> Postings {
 
   var lists = List.filled(keys.size + 1, List<Rank>())
   for rank, key in keys.value {
-    invariant are_in_order(lists, rank)
     invariant every done: Rank {
       if done < rank { lists_phrase(lists, done, keys[done]) }
     }
@@ -90,7 +89,6 @@ fn add_phrase(edit lists: List<List<Rank>>, rank: Rank, key: [Char]) {
   claim lists_phrase(lists, rank, key)
 
   for start in 0..key.size {
-    invariant are_in_order(lists, rank + 1) and has_grown(lists, old lists)
     invariant every done in 0..start {
       if is_word_start(key, done) { lists_word(lists, rank, key, done, key.size) }
     }
@@ -106,19 +104,10 @@ fn add_word(edit lists: List<List<Rank>>, rank: Rank, key: [Char], start: Size) 
 
   var hash: u64 = 0
   for at in start..key.size {
-    invariant are_in_order(lists, rank + 1) and has_grown(lists, old lists)
     invariant hash == hash_of(key[start..at]) and lists_word(lists, rank, key, start, at)
 
-    if not is_word_letter(key[at]) {
-      prove every end in at + 1..=key.size {
-        key[start..end][at - start] == key[at] and not is_word(key[start..end])
-      }
-
-      return
-    }
-
+    if not is_word_letter(key[at]) { return }
     hash = mixed(hash, key[at])
-    prove key[start..at + 1][..at - start] == key[start..at]
     prove hash == hash_of(key[start..at + 1])
     edit list = lists[slot(hash, lists.size)]
     if list.last() != rank { list.push(rank) }
@@ -129,12 +118,7 @@ fn Postings.slot_for(self, word: [Char]) -> Size {
   claim result == slot_of(hash_of(word), @lists.size) and result < @lists.size
 
   var hash: u64 = 0
-  for at, letter in word {
-    invariant hash == hash_of(word[..at])
-
-    hash = mixed(hash, letter)
-  }
-
+  for letter in word { hash = mixed(hash, letter) }
   slot(hash, @lists.size)
 }
 
@@ -160,8 +144,6 @@ fn keep_shared(edit ranks: List<Rank>, list: [Rank], end: Rank) {
   }
 
   near = list[..list.partition_point(rank => rank < end)]
-  prove is_rising(near) and every rank: Rank { near.has(rank) == (rank < end and list.has(rank)) }
-  prove every rank: Rank { lists_rank(near, rank) == near.has(rank) }
   ranks.retain(rank => lists_rank(near, rank))
 }
 
@@ -230,11 +212,6 @@ pub fn Postings.candidates(self, typed_words: [[Char]], from: Rank, size: Size) 
   end = lists[rarest].get(size) else Rank(@keys.size)
   var ranks = copy lists[rarest].first_items(size)
   for i, list in lists {
-    invariant is_rising(ranks) and every rank in ranks { from <= rank < end }
-    invariant every rank: Rank {
-      if from <= rank < end and has_words(typed_words, @keys[rank]) { ranks.has(rank) }
-    }
-
     if i != rarest { keep_shared(edit ranks, list, end) }
   }
 

@@ -137,8 +137,6 @@ pub proof fn has_passed_few(
     if ranks.all_distinct(rank => rank) and every rank in ranks { shown.has(rank) } {
       ranks.size < max_matches
     }
-  } by {
-    pigeonhole(ranks, rank => rank, shown)
   }
 }
 
@@ -179,7 +177,6 @@ pub proof fn all_words_come_first(scope: Scope, typed: [Char], list: [Match], at
   require rank < scope.keys.size, is_scattered(typed, scope.keys[rank])
   claim any above in list[..at] { above.rank == rank }
 
-  prove scope.finds(typed, Match { rank, mistakes: 0, way: :scattered })
   prove is_match(scope, typed, Match { rank, mistakes: 0, way: :start })
     or is_match(scope, typed, Match { rank, mistakes: 0, way: :inside })
     or is_match(scope, typed, Match { rank, mistakes: 0, way: :scattered })
@@ -207,7 +204,6 @@ pub proof fn exact_keeps_its_place(
     way: :start,
   })
 
-  prove without[at].grade() == 0
   same_exact_start(keys, typed, without, with_option, at)
 }
 
@@ -221,15 +217,8 @@ proof fn same_exact_start(keys: [List<Char>], typed: [Char], a: [Match], b: [Mat
   claim every i in 0..=at { b.get(i) == a[i] }
 
   if at > 0 { same_exact_start(keys, typed, a, b, at - 1) }
-  prove every found: Match {
-    if found.grade() == 0 {
-      is_match(plain, typed, found) == is_match(wide, typed, found)
-    }
-  }
 
-  prove is_match(wide, typed, a[at])
   prove at < b.size and not a[at].beats(b[at])
-  prove is_match(plain, typed, b[at])
 }
 
 pub proof fn no_phrase_is_shown_twice(scope: Scope, typed: [Char], list: [Match]) {

@@ -3,7 +3,7 @@
 import ./phrases { Rank, no_phrase }
 import ./postings { Postings, is_rising }
 import ./ranking { max_matches }
-import ./scattering { can_place, has_words, is_scattered }
+import ./scattering { has_words, is_scattered }
 import ./words
 
 // How many of the rarest word's phrases one step looks at.
@@ -33,26 +33,6 @@ fn is_narrower(newer: [[Char]], older: [[Char]]) -> Bool {
   0 < older.size <= newer.size and every i, word in older { newer[i].starts_with(word) }
 }
 
-fn matching(ranks: [Rank], keys: [List<Char>], typed_words: [[Char]]) -> List<Rank> {
-  proved require is_rising(ranks) and every rank in ranks { rank < keys.size }
-  claim is_rising(result) and result.size <= ranks.size
-  claim every rank: Rank {
-    result.has(rank) == (ranks.has(rank) and can_place(typed_words, keys[rank]))
-  }
-
-  var kept = List<Rank>()
-  for at, rank in ranks {
-    invariant is_rising(kept) and kept.size <= at
-    invariant every other: Rank {
-      kept.has(other) == (ranks[..at].has(other) and can_place(typed_words, keys[other]))
-    }
-
-    if scattering.place(typed_words, keys[rank]) is not none { kept.push(rank) }
-  }
-
-  kept
-}
-
 // Changes the text. If that only added to its words, the scan carries on from where it was.
 pub fn Scan.retype(edit self, take typed: Frozen<List<Char>>) {
   claim identical(@postings, old @postings) and @typed == old typed
@@ -65,7 +45,7 @@ pub fn Scan.retype(edit self, take typed: Frozen<List<Char>>) {
       scattering.narrower_matches_less(words.words_of(typed), words.words_of(@typed), key)
     }
 
-    @found = matching(@found, @postings.keys, typed_words)
+    @found.retain(rank => scattering.place(typed_words, @postings.keys[rank]) is not none)
   } else {
     @found.clear()
     @next = 0
@@ -89,12 +69,9 @@ pub fn Scan.step(edit self) {
   batch = @postings.candidates(typed_words, @next, batch_size)
   prove every key in @postings.keys.value {
     if is_scattered(@typed, key) { has_words(typed_words, key) }
-  } by {
-    scattering.has_each_word(typed_words, key)
   }
 
   for at, rank in batch.ranks {
-    invariant identical(@postings, old @postings) and @typed == old @typed
     invariant @found.size < max_matches and is_rising(@found)
     invariant every earlier in @found { earlier < old @next or batch.ranks[..at].has(earlier) }
     invariant every other: Rank {
@@ -105,10 +82,6 @@ pub fn Scan.step(edit self) {
 
     prove every other: Rank {
       batch.ranks[..at].has(other) == (other < rank and batch.ranks.has(other))
-    }
-
-    prove every other: Rank {
-      batch.ranks[..at + 1].has(other) == (other <= rank and batch.ranks.has(other))
     }
 
     if scattering.place(typed_words, @postings.keys[rank]) is none { continue }

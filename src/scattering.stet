@@ -54,9 +54,6 @@ fn longest_first(typed_words: [[Char]]) -> List<Size> {
 
   var sized = List.filled_by(typed_words.size, i => (Size(i), Size(typed_words[i].size)))
   sized.sort_by_int(((_, size)) => -size)
-  prove every i in 0..typed_words.size {
-    any pair in sized { pair.0 == i }
-  }
 
   sized.map(((i, _)) => i)
 }
@@ -78,8 +75,11 @@ pub fn place(typed_words: [[Char]], key: [Char]) -> List<Size>? {
   for turn, i in order {
     spec done = order[..turn]
 
+    // The words that have chosen have their places, and the key's other words are free.
     invariant are_placed(done, places, typed_words, key)
     invariant are_free(free, done, places, key)
+
+    // No choice so far has spoiled a way to place them all.
     invariant if can_place(typed_words, key) { can_finish(done, places, typed_words, key) }
 
     prove every other in 0..typed_words.size {
@@ -94,11 +94,9 @@ pub fn place(typed_words: [[Char]], key: [Char]) -> List<Size>? {
     choice = try free.find_where(at => key[at..].starts_with(typed_words[i]))
     proof take_first_choice(free, done, places, typed_words, key, i, choice)
     proof any_choice_will_do(done, places, typed_words, key, i, free[choice])
-    prove order[..turn + 1] == done + [i]
     places[i] = free.remove(choice)
   }
 
-  prove are_placed(order, places, typed_words, key)
   proof all_are_placed(order, places, typed_words, key)
   places
 }
@@ -131,14 +129,11 @@ pub fn positions(typed: [Char], key: [Char]) -> List<Size>? {
       marked.has(mark) == (mark < at and is_covered(mark, places, typed_words))
     }
 
-    invariant every i in 1..marked.size { marked[i - 1] < marked[i] }
-
     is_typed = any i in 0..places.size { places[i] <= at < places[i] + typed_words[i].size }
     if is_typed { marked.push(at) }
   }
 
   prove every at: Size { marked.has(at) == is_covered(at, places, words_of(typed)) }
-  prove is_placing(places, words_of(typed), key) and is_first_choice(places, words_of(typed), key)
   marked
 }
 
@@ -152,9 +147,4 @@ pub proof fn narrower_matches_less(narrower: [[Char]], wider: [[Char]], key: [Ch
   } by {
     prove is_placing(places[..wider.size], wider, key)
   }
-}
-
-// A phrase that matches has each typed word at the beginning of one of its own.
-pub proof fn has_each_word(typed_words: [[Char]], key: [Char]) {
-  claim if can_place(typed_words, key) { has_words(typed_words, key) }
 }

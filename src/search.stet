@@ -127,14 +127,6 @@ fn add_matches(edit taken: List<Match>, finder: Finder, mistakes: Mistakes, way:
 
     proof ranking.has_passed_few(scope, typed, taken, mistakes, way, from)
     rank = finder.best_from(mistakes, way, from)
-    prove every other: Match {
-      if other.grade() == grade and other.rank >= from and scope.finds(typed, other) {
-        rank <= other.rank < no_phrase
-      }
-    } by {
-      prove other == Match { rank: other.rank, mistakes, way }
-    }
-
     if rank == no_phrase { return }
 
     // A phrase that's been taken has a better match.
@@ -147,7 +139,6 @@ fn add_matches(edit taken: List<Match>, finder: Finder, mistakes: Mistakes, way:
       ranking.has_earlier(scope, typed, taken, grade, from, better)
     }
 
-    prove is_new == is_match(scope, typed, Match { rank, mistakes, way })
     if is_new { taken.push(Match { rank, mistakes, way }) }
     from = rank + 1
   }

@@ -67,12 +67,6 @@ proof fn some_word_is_free(
   claim if can_finish(done, places, typed_words, key) {
     any at in free { begins(typed_words[i], key, at) }
   }
-
-  prove every whole: List<Size> {
-    if is_placing(whole, typed_words, key) and agrees(whole, done, places) {
-      free.has(whole[i]) and begins(typed_words[i], key, whole[i])
-    }
-  }
 }
 
 proof fn take_first_choice(
@@ -97,10 +91,6 @@ proof fn take_first_choice(
   prove not is_taken(free[choice], done, places)
   prove every at: Size {
     is_taken(at, done + [i], next) == (is_taken(at, done, places) or at == free[choice])
-  }
-
-  prove every at: Size {
-    free.without(choice).has(at) == (free.has(at) and at != free[choice])
   }
 
   prove every at in 0..free[choice] {
