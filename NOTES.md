@@ -43,6 +43,8 @@ None.
   or finished, and may have to repeat that work later. Its suggestions are the same. A newer request
   or a `close` ends that turn. Other connections are served meanwhile, but from 55% of memory such a
   turn may go on for five seconds before anything else is read.
+- A long scan for scattered matches never has a longer turn. If its box is short of room, it forgets
+  its other work instead.
 - A reply that was already sent can still arrive after the front end has sent a newer request or a
   `close`. Its number tells which request it's for.
 - A connection may be silent for any time between lines, but only for a minute within one. It's also
