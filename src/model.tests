@@ -55,7 +55,17 @@ fn can_pair(typed: [List<Char>], free: [List<Char>]) -> Bool {
   }
 }
 
+// Trying every way is too slow for long texts, so this counts. Each typed word has to begin as many
+// of the key's words as it does typed ones.
 pub fn is_scattered(typed: [Char], key: [Char]) -> Bool {
+  (wanted, offered) = (words(typed), words(key))
+  not wanted.is_empty() and wanted.all(word => {
+    wanted.count(other => other.starts_with(word))
+      <= offered.count(other => other.starts_with(word))
+  })
+}
+
+pub fn is_scattered_by_trying(typed: [Char], key: [Char]) -> Bool {
   not words(typed).is_empty() and can_pair(words(typed), words(key))
 }
 
@@ -77,10 +87,10 @@ pub fn best_match(typed: [Char], key: [Char], any_word: Bool) -> (Int, Int, Int)
   var best = (distance(typed, key), 0, 0)
   if not any_word { return best }
   if best.0 > 0 and is_scattered(typed, key) { best = (0, 2, 0) }
-  for at in word_starts(key) {
-    if at > 0 and (distance(typed, key[at..]), 1, at) < best {
-      best = (distance(typed, key[at..]), 1, at)
-    }
+  for at in word_starts(key).filter(start => start > 0) {
+    // Two mistakes can't reach any further than this.
+    inside = (distance(typed, key[at..].first_items(typed.size + 2)), 1, at)
+    if inside < best { best = inside }
   }
 
   best

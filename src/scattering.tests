@@ -20,6 +20,7 @@ test "words are placed whenever there's any way to, and marked as the model mark
   for key in model.all_words("ab ", 6) {
     for typed in model.all_words("ab ", 5).filter(text => text.any(letter => letter != ' ')) {
       found = positions(typed, key)
+      expect (found is not none) == model.is_scattered_by_trying(typed, key)
       expect (found is not none) == model.is_scattered(typed, key)
       if found is some(marks) {
         expect marks.map(at => Int(at)) == model.scattered_marks(typed, key)

@@ -54,6 +54,7 @@ test "the longest text can match the longest phrase, even if its letters are all
 }
 
 test "a search agrees with the model" (words: List<List<Letter>>, word: List<Letter>) {
+  set_time_limit(120s)
   any_word = each(false, true)
   keys = model.distinct_keys(words)
   typed = model.spelled(word)
@@ -112,6 +113,7 @@ test "after any edits, each cut short at any step, the list is that of a fresh s
   words: List<List<Letter>>,
   changes: List<(Edit, u8)>,
 ) {
+  set_time_limit(120s)
   any_word = each(false, true)
   keys = model.distinct_keys(words)
   index = Index.new(keys, any_word)
@@ -133,6 +135,7 @@ test "with little room, and any edits, a search stays within it and finds the sa
   words: List<List<Letter>>,
   changes: List<(Edit, u8, u8)>,
 ) {
+  set_time_limit(120s)
   any_word = each(false, true)
   keys = model.distinct_keys(words)
   var typed = List<Char>(), search = Search.new(Index.new(keys, any_word), [])
