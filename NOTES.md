@@ -1,13 +1,20 @@
 # Notes
 
 ## Open questions about the spec
-None.
+- Is a phrase whose accents were corrected "a corrected one"? SPEC.md and rules 1 and 8 put an exact
+  match above any corrected one, and the ticket on accents doesn't lift that. So it's taken to be.
+  "peru" gives Peru and then Perú, and "perú" the reverse, whichever is more popular, though both
+  have 0 mistakes. Five exact matches leave no room for one with other accents. With `--any-word`,
+  an exact inside or scattered match is above a start match whose accents were corrected.
+- Should ǿ count as an accented o? It decomposes into ø and an accent, and ø isn't from a to z. So
+  by the ticket's words it doesn't, and it's a letter of its own.
 
 ## Rules that must always hold
 1. A phrase that starts with exactly what I typed is never below a corrected one, or left out to
-   make room for one.
-2. I get the best phrases there are: fewest mistakes first, and then the most popular. With
-   `--any-word`, start comes before inside before scattered, ahead of popularity.
+   make room for one. Here and in rules 8 and 9, exactly includes my accents, and a phrase is
+   corrected even if only its accents were.
+2. I get the best phrases there are: exact ones first, then fewest mistakes, and then the most
+   popular. With `--any-word`, start comes before inside before scattered, ahead of popularity.
 3. What I'm shown, marks included, depends only on what's in my box now, and not on what I typed
    before.
 4. My box never gets older suggestions after newer ones, and a request that I've replaced isn't
@@ -15,15 +22,21 @@ None.
 5. Nothing that's typed in another box changes or cancels my suggestions, or takes my turn.
 6. My last keystroke is always answered.
 7. Only letters that I typed are marked, in the part that matched, and no more often than I typed
-   them.
+   them. A letter whose accent was corrected counts as typed.
 8. With `--any-word`, a phrase that has all the words that I typed, in any order, is never below a
    corrected one, or left out to make room for one.
 9. `--any-word` never moves or removes a phrase that starts with exactly what I typed, and no phrase
    is shown twice.
+10. Leaving out an accent, or typing a wrong one, never costs me a mistake.
+11. A phrase that only needs its accents corrected is never below one that has a real mistake, or
+    left out to make room for one.
 
 ## Other rules
-- An accent counts, so "cafe" is one mistake away from "café". Each composed character is compared
-  with one other, so the half-typed Korean "하" doesn't find "한국".
+- How many accents were corrected makes no difference to a phrase's place. Once it has a real
+  mistake, nor does whether any were.
+- Case is ignored before accents are, so "ẛ", which is "ṡ" but for case, counts as an accented s.
+- Each composed character is compared with one other, so the half-typed Korean "하" doesn't find
+  "한국".
 - Lines whose phrases differ only in case, or in how an accent is encoded, are one phrase. Their
   counts are added, and it's spelled as on the line with the highest count.
 - Phrases that are equally popular keep the order of the file.
