@@ -9,7 +9,7 @@ import ./scattering
 
 pub type Catalog { pub readonly phrases: List<Text>, pub readonly index: Index }
   // A rank means the same phrase in both.
-  claim @index.trie.keys == @phrases.map(phrase => letters.folded(phrase))
+  claim @index.scope().keys == @phrases.map(phrase => letters.folded(phrase))
 
 // Whether the runs are in order, have gaps between them, and cover just the marked letters.
 spec fn are_runs_of(runs: [(Size, Size)], marked: [Size]) -> Bool {
@@ -32,9 +32,9 @@ spec fn are_marks_of(found: Match, marked: [Size], typed: [Char], key: [Char]) -
 pub spec fn Catalog.shows(self, suggestion: Suggestion, typed: [Char], found: Match) -> Bool {
   @phrases.get(found.rank) == suggestion.phrase
     and suggestion.mistakes == found.mistakes
-    and found.rank < @index.trie.keys.size
+    and found.rank < @index.scope().keys.size
     and any marked: List<Size> {
-      are_marks_of(found, marked, typed, @index.trie.keys[found.rank])
+      are_marks_of(found, marked, typed, @index.scope().keys[found.rank])
         and are_runs_of(suggestion.marks, marked)
     }
 }

@@ -1,6 +1,6 @@
 // The work that's been done toward finding a text in each way, which the next text can reuse.
 import ./alignments { Alignments, Mistakes, too_many_spots }
-import ./index { Index }
+import ./index { KeyIndex }
 import ./phrases { Rank, no_phrase }
 import ./ranking { Match, Scope, Way }
 import ./scan { Scan }
@@ -19,7 +19,7 @@ pub type Finder { starts: Alignments, words: WordFinder?, pub readonly saved_siz
   claim @saved_size == @starts.saved_size + (@words?.inside.saved_size else 0)
 
 // Its parts share one copy of the text, since every box has one however short memory is.
-pub fn Finder.new(index: Index, take typed: List<Char>) -> Finder {
+pub fn Finder.new(index: KeyIndex, take typed: List<Char>) -> Finder {
   claim result.scope() == index.scope() and result.typed() == old typed and result.saved_size == 0
 
   text = Frozen.of(typed)

@@ -1,4 +1,5 @@
 // Which phrases a text should get, and in what order. search.stet is proved to find just these.
+import ./accents { plain_of }
 import ./alignments { Mistakes }
 import ./phrases { Rank }
 import ./scattering { is_scattered }
@@ -14,6 +15,10 @@ pub data Match { rank: Rank, mistakes: Mistakes, way: Way }
 
 // The phrases' letters, and whether the server has --any-word.
 pub spec data Scope { keys: List<List<Char>>, any_word: Bool }
+
+pub spec fn Scope.plain(self) -> Scope {
+  Scope { keys: @keys.map(key => plain_of(key)), any_word: @any_word }
+}
 
 // A short text gets fewer, or it would match nearly everything.
 pub spec fn allowance(typed: [Char]) -> Int {

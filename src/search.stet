@@ -32,7 +32,7 @@ pub fn Search.new(index: Index, take typed: List<Char>) -> Search {
   claim result.scope() == index.scope() and result.typed() == old typed
   claim result.saved_size() == 0
 
-  Search { finder: Finder.new(index, typed) }
+  Search { finder: Finder.new(index.exact, typed) }
 }
 
 // Drops the search for the old text, finished or not, and keeps the work that the new one can use.
