@@ -27,11 +27,21 @@ pub fn plain_letter(letter: Char) -> Char { plain_forms.get(Int(letter)) else le
 
 pub spec fn plain_of(text: [Char]) -> [Char] { text.map(letter => plain_letter(letter)) }
 
+pub spec fn seen(text: [Char], accents: Accents) -> [Char] {
+  if accents is :kept { text } else { plain_of(text) }
+}
+
 // There's one letter for each of the text's, so a position means the same in both.
 pub fn plain(text: [Char]) -> List<Char> {
   claim result == plain_of(text)
 
   text.map(letter => plain_letter(letter))
+}
+
+pub fn compared(text: [Char], accents: Accents) -> List<Char> {
+  claim result == seen(text, accents)
+
+  if accents is :kept { copy text } else { plain(text) }
 }
 
 pub fn are_in(text: [Char]) -> Bool {

@@ -1,4 +1,5 @@
 // The phrases and their index, which every connection reads and none changes.
+import ./accents { seen }
 import ./index { Index }
 import ./letters
 import ./marking { is_marking }
@@ -34,8 +35,12 @@ pub spec fn Catalog.shows(self, suggestion: Suggestion, typed: [Char], found: Ma
     and suggestion.mistakes == found.mistakes
     and found.rank < @index.scope().keys.size
     and any marked: List<Size> {
-      are_marks_of(found, marked, typed, @index.scope().keys[found.rank])
-        and are_runs_of(suggestion.marks, marked)
+      are_marks_of(
+        found,
+        marked,
+        seen(typed, found.accents),
+        seen(@index.scope().keys[found.rank], found.accents),
+      ) and are_runs_of(suggestion.marks, marked)
     }
 }
 
@@ -54,11 +59,12 @@ pub fn Catalog.suggestion(self, typed: [Char], found: Match) -> Suggestion {
   claim never panics except ["deep recursion"]
 
   phrase = @phrases[found.rank]
-  key = letters.folded(phrase)
+  text = accents.compared(typed, found.accents)
+  key = accents.compared(letters.folded(phrase), found.accents)
   positions = match found.way {
-    :start => marks.positions(typed, key, found.mistakes)
-    :inside => marks.inside_positions(typed, key, found.mistakes)
-    :scattered => scattering.positions(typed, key)
+    :start => marks.positions(text, key, found.mistakes)
+    :inside => marks.inside_positions(text, key, found.mistakes)
+    :scattered => scattering.positions(text, key)
   }
 
   marked = positions else panic("the search found that this phrase matches in that way")

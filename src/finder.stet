@@ -2,7 +2,7 @@
 import ./alignments { Alignments, Mistakes, too_many_spots }
 import ./index { KeyIndex }
 import ./phrases { Rank, no_phrase }
-import ./ranking { Match, Scope, Way }
+import ./ranking { Scope, Way }
 import ./scan { Scan }
 import ./tails { Tails }
 
@@ -128,10 +128,9 @@ pub fn Finder.advance(edit self, mistakes: Mistakes, way: Way) {
 // many mistakes, or else `no_phrase`. It may not know of more than will fill a list.
 pub fn Finder.best_from(self, mistakes: Mistakes, way: Way, from: Rank) -> Rank {
   proved require @is_ready(mistakes, way) and (way is not :scattered or mistakes == 0)
-  claim result == no_phrase
-    or (from <= result and @scope().finds(@typed(), Match { rank: result, mistakes, way }))
+  claim result == no_phrase or (from <= result and @scope().has(@typed(), result, mistakes, way))
   claim every rank: Rank {
-    if from <= rank and @scope().finds(@typed(), Match { rank, mistakes, way }) {
+    if from <= rank and @scope().has(@typed(), rank, mistakes, way) {
       result <= rank < no_phrase or @scope().fills_list(@typed(), mistakes, way, from)
     }
   }

@@ -1,6 +1,6 @@
 // The work toward finding a text with its accents, and without. If neither the text nor any phrase
 // has one, those are the same job, and one finder does it.
-import ./accents { Accents, plain_of }
+import ./accents { Accents, plain_of, seen }
 import ./alignments { Mistakes, too_many_spots }
 import ./finder { Finder }
 import ./index { Index }
@@ -30,7 +30,9 @@ pub fn Finders.new(index: Index, take typed: List<Char>) -> Finders {
 
 pub spec fn Finders.scope(self) -> Scope { @index.scope() }
 
-pub fn Finders.typed(self) -> [Char] { @get(:kept).typed() }
+pub fn Finders.typed(self) -> [Char] {
+  if @exact is some(exact) { exact.typed() } else { @plain.typed() }
+}
 
 // Whether the text or any phrase has an accent.
 pub fn Finders.has_accents(self) -> Bool {
@@ -40,6 +42,8 @@ pub fn Finders.has_accents(self) -> Bool {
 }
 
 pub fn Finders.get(self, accents: Accents) -> read Finder {
+  claim result.scope() == @scope().seen(accents) and result.typed() == seen(@typed(), accents)
+
   if accents is :kept and @exact is some(exact) { exact } else { @plain }
 }
 

@@ -43,7 +43,7 @@ test "a corrected phrase comes after an exact one, though it's more popular" {
 test "marks count letters, and not bytes" {
   with_server(() => {
     expect send("a", [`ask box 1 "sao pa"`])
-      == [`suggest box 1 [{"phrase":"São Paulo","mistakes":1,"marks":[[0,1],[2,6]]}]`]
+      == [`suggest box 1 [{"phrase":"São Paulo","mistakes":0,"marks":[[0,6]]}]`]
   })
 }
 
@@ -64,8 +64,8 @@ const cities = """
   """
 
 // Types each text into one box, and expects those phrases, mistakes and marks.
-fn check_cities(options: [Str], cases: [(Str, Str)]) {
-  with_server(phrases: cities, options: options, () => {
+fn check_cities(options: [Str], cases: [(Str, Str)], phrases: Str = cities) {
+  with_server(phrases: phrases, options: options, () => {
     for number, (text, expected) in cases {
       [reply] = send("a", ["ask box {number} {json.quote(text)}"]) else panic("not one reply")
       list = json.decode<List<Suggestion>>(reply.trim_prefix("suggest box {number} ")) catch _ {
@@ -118,6 +118,82 @@ test "without --any-word, a text is only found from the start" {
       ("angeles", ""),
       ("delhi new", "Delhi, New South Wales 1 [[0,5],[6,10]]"),
     ],
+  )
+}
+
+const accented_cities = """
+  9100 New York
+  5800 San Francisco
+  5200 São Paulo
+  2400 Zürich
+  2000 İstanbul
+  900 Łódź
+  800 Hà Nội
+  700 Gießen
+  600 Montreal
+  """
+
+test "a missing, extra or wrong accent is corrected for free, and its letter is marked" {
+  check_cities(
+    [],
+    [
+      ("zu", "Zürich 0 [[0,2]]"),
+      ("is", "İstanbul 0 [[0,2]]"),
+      ("sao", "São Paulo 0 [[0,3]]; San Francisco 1 [[0,2]]"),
+      ("lodz", "Łódź 0 [[0,4]]"),
+      ("HA NOI", "Hà Nội 0 [[0,6]]"),
+      ("zuirch", "Zürich 1 [[0,6]]"),
+      ("ldoz", "Łódź 1 [[0,4]]"),
+      ("montré", "Montreal 0 [[0,6]]"),
+      ("zúr", "Zürich 0 [[0,3]]"),
+      ("gies", "Gießen 1 [[0,3]]"),
+    ],
+    accented_cities,
+  )
+}
+
+test "with --any-word, accents are free in every way of matching" {
+  check_cities(
+    ["--any-word"],
+    [
+      ("noi", "Hà Nội 0 [[3,6]]"),
+      ("paulo sao", "São Paulo 0 [[0,3],[4,9]]"),
+      ("nio", "Hà Nội 1 [[3,6]]"),
+      ("yórk ñ", "New York 0 [[0,1],[4,8]]"),
+    ],
+    accented_cities,
+  )
+}
+
+test "an accent is free even if no phrase has one" {
+  check_cities([], [("ç", "Cork 0 [[0,1]]"), ("co\u{308}", "Cork 0 [[0,2]]"), ("cx", "")])
+}
+
+test "phrases that differ in an accent stay two, and the one that was typed exactly is first" {
+  check_cities(
+    [],
+    [
+      ("", "Chile 0 []; Peru 0 []; Perú 0 []"),
+      ("peru", "Peru 0 [[0,4]]; Perú 0 [[0,4]]"),
+      ("PERÚ", "Perú 0 [[0,4]]; Peru 0 [[0,4]]"),
+      ("perù", "Peru 0 [[0,4]]; Perú 0 [[0,4]]"),
+      ("eprú", "Peru 1 [[0,4]]; Perú 1 [[0,4]]"),
+    ],
+    "5 Peru\n3 Perú\n6 Chile",
+  )
+}
+
+test "with --any-word, a phrase that has exactly the typed words is above corrected accents" {
+  check_cities(
+    ["--any-word"],
+    [
+      (
+        "sao p",
+        "Sao Pedro 0 [[0,5]]; São Paulo, Sao Paulo 0 [[11,16]]; Porto Sao 0 [[0,1],[6,9]]; "
+          + "São Paulo 0 [[0,5]]; San Pablo 1 [[0,2],[3,5]]",
+      ),
+    ],
+    "9 San Pablo\n8 São Paulo\n7 Porto Sao\n6 São Paulo, Sao Paulo\n5 Sao Pedro",
   )
 }
 

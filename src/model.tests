@@ -32,7 +32,12 @@ pub fn distance(typed: [Char], key: [Char]) -> Int {
 }
 
 // The tests' other characters are all separators.
-fn is_letter(c: Char) -> Bool { c is 'a'..='z' }
+fn is_letter(c: Char) -> Bool { c is 'a'..='z' | 'á' | 'à' }
+
+// The tests have no other accented letters.
+pub fn unaccented(text: [Char]) -> List<Char> {
+  text.map(c => if c is 'á' | 'à' { 'a' } else { c })
+}
 
 fn word_starts(key: [Char]) -> List<Int> {
   List
@@ -81,9 +86,18 @@ pub fn scattered_marks(typed: [Char], key: [Char]) -> List<Int> {
   marked.sorted()
 }
 
-// Returns the mistakes of the phrase's best match, its way (0 for start, 1 for inside and 2 for
-// scattered), and where it begins.
-pub fn best_match(typed: [Char], key: [Char], any_word: Bool) -> (Int, Int, Int) {
+// Returns the mistakes of the phrase's best match, whether it's corrected at all, its way (0 for
+// start, 1 for inside and 2 for scattered), and where it begins.
+pub fn best_match(typed: [Char], key: [Char], any_word: Bool) -> (Int, Bool, Int, Int) {
+  (mistakes, way, start) = best_as_spelled(unaccented(typed), unaccented(key), any_word)
+  if mistakes == 0 and best_as_spelled(typed, key, any_word) is (0, exact_way, exact_start) {
+    return (0, false, exact_way, exact_start)
+  }
+
+  (mistakes, true, way, start)
+}
+
+fn best_as_spelled(typed: [Char], key: [Char], any_word: Bool) -> (Int, Int, Int) {
   var best = (distance(typed, key), 0, 0)
   if not any_word { return best }
   if best.0 > 0 and is_scattered(typed, key) { best = (0, 2, 0) }
@@ -99,13 +113,13 @@ pub fn best_match(typed: [Char], key: [Char], any_word: Bool) -> (Int, Int, Int)
 // Returns the mistakes and the rank of each of the best five phrases.
 pub fn best(keys: [List<Char>], typed: [Char], any_word: Bool = false) -> List<(Int, Int)> {
   allowed = if typed.size >= 6 { 2 } else if typed.size >= 3 { 1 } else { 0 }
-  var all = List<(Int, Int, Int)>()
+  var all = List<(Int, Bool, Int, Int)>()
   for rank, key in keys {
-    (mistakes, way, _) = best_match(typed, key, any_word)
-    if mistakes <= allowed { all.push((mistakes, way, rank)) }
+    (mistakes, is_corrected, way, _) = best_match(typed, key, any_word)
+    if mistakes <= allowed { all.push((mistakes, is_corrected, way, rank)) }
   }
 
-  all.sorted().first_items(5).map(((mistakes, _, rank)) => (mistakes, rank))
+  all.sorted().first_items(5).map(((mistakes, _, _, rank)) => (mistakes, rank))
 }
 
 // Returns every word of up to `max_size` letters, the shortest first.

@@ -1,5 +1,5 @@
 // Which phrases a text should get, and in what order. search.stet is proved to find just these.
-import ./accents { plain_of }
+import ./accents { Accents, plain_of, seen }
 import ./alignments { Mistakes }
 import ./phrases { Rank }
 import ./scattering { is_scattered }
@@ -11,7 +11,8 @@ pub const max_matches = 5
 // The ways in which a phrase can match, the best first.
 pub type Way = start | inside | scattered
 
-pub data Match { rank: Rank, mistakes: Mistakes, way: Way }
+// A match is exact if it keeps the accents. Any other is corrected, even if it has no mistakes.
+pub data Match { rank: Rank, accents: Accents, mistakes: Mistakes, way: Way }
 
 // The phrases' letters, and whether the server has --any-word.
 pub spec data Scope { keys: List<List<Char>>, any_word: Bool }
@@ -20,18 +21,28 @@ pub spec fn Scope.plain(self) -> Scope {
   Scope { keys: @keys.map(key => plain_of(key)), any_word: @any_word }
 }
 
+pub spec fn Scope.seen(self, accents: Accents) -> Scope {
+  if accents is :kept { self } else { @plain() }
+}
+
 // A short text gets fewer, or it would match nearly everything.
 pub spec fn allowance(typed: [Char]) -> Int {
   if typed.size >= 6 { 2 } else if typed.size >= 3 { 1 } else { 0 }
 }
 
-// Whether the phrase matches in that way, with at most that many mistakes.
-pub spec fn Scope.finds(self, typed: [Char], found: Match) -> Bool {
-  found.rank < @keys.size and match found.way {
-    :start => is_within(typed, @keys[found.rank], found.mistakes)
-    :inside => @any_word and is_inside(typed, @keys[found.rank], found.mistakes)
-    :scattered => @any_word and found.mistakes == 0 and is_scattered(typed, @keys[found.rank])
+// Whether the phrase matches in that way, letter for letter, with at most that many mistakes.
+pub spec fn Scope.has(self, typed: [Char], rank: Rank, mistakes: Mistakes, way: Way) -> Bool {
+  rank < @keys.size and match way {
+    :start => is_within(typed, @keys[rank], mistakes)
+    :inside => @any_word and is_inside(typed, @keys[rank], mistakes)
+    :scattered => @any_word and mistakes == 0 and is_scattered(typed, @keys[rank])
   }
+}
+
+// Mistakes are only counted once the accents are gone.
+pub spec fn Scope.finds(self, typed: [Char], found: Match) -> Bool {
+  (found.accents is :ignored or found.mistakes == 0)
+    and @seen(found.accents).has(seen(typed, found.accents), found.rank, found.mistakes, found.way)
 }
 
 // Whether enough of the phrases before `end` match like that to fill a list.
@@ -39,14 +50,16 @@ pub spec fn Scope.fills_list(self, typed: [Char], mistakes: Mistakes, way: Way, 
   any ranks: List<Rank> {
     ranks.size == max_matches
       and ranks.all_distinct(rank => rank)
-      and every rank in ranks { rank < end and @finds(typed, Match { rank, mistakes, way }) }
+      and every rank in ranks { rank < end and @has(typed, rank, mistakes, way) }
   }
 }
 
-// A lower grade is better. Fewer mistakes come first, and then a better way.
-pub spec fn grade_of(mistakes: Int, way: Way) -> Int { 3 * mistakes + Int(way) }
+// A lower grade is better. Exact matches come first, then fewer mistakes, and then a better way.
+pub spec fn grade_of(accents: Accents, mistakes: Int, way: Way) -> Int {
+  3 * (Int(accents) + mistakes) + Int(way)
+}
 
-pub spec fn Match.grade(self) -> Int { grade_of(@mistakes, @way) }
+pub spec fn Match.grade(self) -> Int { grade_of(@accents, @mistakes, @way) }
 
 // Whether this is the phrase's best match.
 pub spec fn is_match(scope: Scope, typed: [Char], found: Match) -> Bool {
@@ -86,7 +99,7 @@ pub spec fn is_best_before(
 
 // Whether `list` has the best of all the matches that are within the allowance.
 pub spec fn is_best(scope: Scope, typed: [Char], list: [Match]) -> Bool {
-  is_best_before(scope, typed, list, grade_of(allowance(typed) + 1, :start), 0)
+  is_best_before(scope, typed, list, grade_of(:ignored, allowance(typed) + 1, :start), 0)
 }
 
 // A list that has room already has each phrase that matches before that grade and that rank.
@@ -121,21 +134,25 @@ pub proof fn has_passed_few(
   scope: Scope,
   typed: [Char],
   list: [Match],
+  accents: Accents,
   mistakes: Mistakes,
   way: Way,
   from: Rank,
 ) {
-  spec grade = grade_of(mistakes, way)
+  spec grade = grade_of(accents, mistakes, way)
 
   require is_best_before(scope, typed, list, grade, from), list.size < max_matches
+  require accents is :ignored or mistakes == 0
 
-  claim not scope.fills_list(typed, mistakes, way, from)
+  claim not scope.seen(accents).fills_list(seen(typed, accents), mistakes, way, from)
 
   spec shown = list.map(found => found.rank)
   prove every rank: Rank {
-    if rank < from and scope.finds(typed, Match { rank, mistakes, way }) { shown.has(rank) }
+    if rank < from and scope.finds(typed, Match { rank, accents, mistakes, way }) {
+      shown.has(rank)
+    }
   } by {
-    has_earlier(scope, typed, list, grade, from, Match { rank, mistakes, way })
+    has_earlier(scope, typed, list, grade, from, Match { rank, accents, mistakes, way })
   }
 
   prove every ranks: List<Rank> {
@@ -172,19 +189,20 @@ pub proof fn exact_comes_first(scope: Scope, typed: [Char], list: [Match], at: I
   claim any above in list[..at] { above.rank == exact }
 
   spelling.no_mistakes_is_a_prefix(typed, scope.keys[exact])
-  prove is_match(scope, typed, Match { rank: exact, mistakes: 0, way: :start })
+  prove is_match(scope, typed, Match { rank: exact, accents: :kept, mistakes: 0, way: :start })
 }
 
 // With --any-word, if a list shows a corrected phrase, every phrase that has all the typed words is
 // above it.
 pub proof fn all_words_come_first(scope: Scope, typed: [Char], list: [Match], at: Int, rank: Rank) {
-  require scope.any_word, is_best(scope, typed, list), 0 <= at < list.size, list[at].mistakes > 0
+  require scope.any_word, is_best(scope, typed, list), 0 <= at < list.size
+  require list[at].mistakes > 0 or list[at].accents is :ignored
   require rank < scope.keys.size, is_scattered(typed, scope.keys[rank])
   claim any above in list[..at] { above.rank == rank }
 
-  prove is_match(scope, typed, Match { rank, mistakes: 0, way: :start })
-    or is_match(scope, typed, Match { rank, mistakes: 0, way: :inside })
-    or is_match(scope, typed, Match { rank, mistakes: 0, way: :scattered })
+  prove is_match(scope, typed, Match { rank, accents: :kept, mistakes: 0, way: :start })
+    or is_match(scope, typed, Match { rank, accents: :kept, mistakes: 0, way: :inside })
+    or is_match(scope, typed, Match { rank, accents: :kept, mistakes: 0, way: :scattered })
 }
 
 // A phrase that starts with exactly what was typed has the same place with --any-word as without.
@@ -205,6 +223,7 @@ pub proof fn exact_keeps_its_place(
   spelling.no_mistakes_is_a_prefix(typed, keys[without[at].rank])
   prove Scope { keys, any_word: false }.finds(typed, Match {
     rank: without[at].rank,
+    accents: :kept,
     mistakes: 0,
     way: :start,
   })

@@ -1,9 +1,11 @@
 // Finds the best phrases for a typed text, in small steps, so that it can be put aside at any time.
 //
-// It takes the exact matches first, in each way, then those with one mistake, and so on. It stops
-// as soon as it has enough, so it never looks for matches that wouldn't be shown.
+// It takes the exact matches first, in each way, then those that only need their accents corrected,
+// then those with one mistake, and so on. It stops as soon as it has enough, so it never looks for
+// matches that wouldn't be shown.
+import ./accents { Accents }
 import ./alignments { Mistakes }
-import ./finder { Finder }
+import ./finders { Finders }
 import ./index { Index }
 import ./phrases { Rank, no_phrase }
 import ./ranking {
@@ -17,22 +19,30 @@ table allowed_mistakes(typed_letters: Size) -> Mistakes {
 }
 
 pub type Search {
-  finder: Finder,
-  mistakes: Size = 0,  // The matches of a better grade than these two have been taken already.
+  finders: Finders,
+  accents: Accents = :kept,  // The matches of a better grade than these three have been taken.
+  mistakes: Size = 0,
   way: Way = :start,
   taken: List<Match> = [],
 }
-  claim @mistakes <= allowance(@finder.typed())
-    or (@mistakes == allowance(@finder.typed()) + 1 and @way is :start)
-  claim @way is :start or @finder.scope().any_word
-  claim @way is not :scattered or @mistakes == 0
-  claim is_best_before(@finder.scope(), @finder.typed(), @taken, grade_of(@mistakes, @way), 0)
+  claim @mistakes <= allowance(@finders.typed())
+    or (@mistakes == allowance(@finders.typed()) + 1 and @way is :start)
+  claim @way is :start or @finders.scope().any_word
+  claim @mistakes == 0 or (@accents is :ignored and @way is not :scattered)
+  claim @mistakes > 0 or @accents is :kept or @finders.has_accents()
+  claim is_best_before(
+    @finders.scope(),
+    @finders.typed(),
+    @taken,
+    grade_of(@accents, @mistakes, @way),
+    0,
+  )
 
 pub fn Search.new(index: Index, take typed: List<Char>) -> Search {
   claim result.scope() == index.scope() and result.typed() == old typed
   claim result.saved_size() == 0
 
-  Search { finder: Finder.new(index.exact, typed) }
+  Search { finders: Finders.new(index, typed) }
 }
 
 // Drops the search for the old text, finished or not, and keeps the work that the new one can use.
@@ -40,17 +50,17 @@ pub fn Search.retype(edit self, take typed: List<Char>) {
   claim @scope() == (old self).scope() and @typed() == old typed and not @is_done()
   claim @saved_size() <= (old self).saved_size()
 
-  @finder.retype(typed)
-  (@mistakes, @way) = (0, :start)
+  @finders.retype(typed)
+  (@accents, @mistakes, @way) = (:kept, 0, :start)
   @taken.clear()
 }
 
-pub spec fn Search.scope(self) -> Scope { @finder.scope() }
+pub spec fn Search.scope(self) -> Scope { @finders.scope() }
 
-pub fn Search.typed(self) -> [Char] { @finder.typed() }
+pub fn Search.typed(self) -> [Char] { @finders.typed() }
 
 // The size of the work that it has saved, in spots.
-pub fn Search.saved_size(self) -> Int { @finder.saved_size }
+pub fn Search.saved_size(self) -> Int { @finders.saved_size }
 
 pub fn Search.is_done(self) -> Bool {
   @taken.size == max_matches or @mistakes > allowed_mistakes(@typed().size)
@@ -66,17 +76,35 @@ pub fn Search.matches(self) -> [Match] {
 // The most steps that the search may yet take: one for each missing cell and unscanned phrase, and
 // one to rank each grade.
 pub spec fn Search.steps_left(self) -> Int {
-  claim result >= 0 and (@scope().any_word or result <= 3 * (@typed().size + 2))
+  claim result >= 0
+  claim @scope().any_word
+    or result <= (if @finders.has_accents() { 6 } else { 3 }) * (@typed().size + 2)
 
-  if not @scope().any_word { return @finder.missing_cells() + 3 - @mistakes }
+  scans = if @mistakes > 0 {
+    0
+  } else if @accents is :kept and @finders.has_accents() {
+    2
+  } else {
+    1
+  }
+
+  if not @scope().any_word {
+    return @finders.missing_cells() + scans + min(3 - @mistakes, 2)
+  }
 
   // A scan may forget every cell, so until it's over they're all still to come.
-  cells = if @way is :scattered { 0 } else { @finder.missing_cells() }
-  repeats = if @mistakes == 0 { 6 * (@typed().size + 1) } else { 0 }
-  cells + repeats + @finder.unscanned() + grade_of(3, :start) - grade_of(@mistakes, @way)
+  cells = if @way is :scattered { 0 } else { @finders.missing_cells() }
+  repeats = scans * 12 * (@typed().size + 1)
+  cells
+    + repeats
+    + @finders.unscanned()
+    + grade_of(:ignored, 3, :start)
+    - grade_of(@accents, @mistakes, @way)
 }
 
-pub fn Search.is_scanning(self) -> Bool { @way is :scattered and not @finder.is_ready(0, @way) }
+pub fn Search.is_scanning(self) -> Bool {
+  @way is :scattered and not @finders.get(@accents).is_ready(0, @way)
+}
 
 // Takes one step, and forgets what it can until its saved work fits in `room`. It only keeps more
 // than that if it isn't done, and would otherwise lose its place.
@@ -88,11 +116,11 @@ pub fn Search.step_within(edit self, room: Size) {
 
   was_scanning = @is_scanning()
   @step()
-  @finder.forget_passed(room)
+  @finders.forget_passed(room)
 
   // A long scan uses no cells, and keeping them would make the other boxes wait for all of it.
   can_forget = @is_done() or (was_scanning and @is_scanning())
-  if can_forget and @saved_size() > room { @finder.forget_all() }
+  if can_forget and @saved_size() > room { @finders.forget_all() }
 }
 
 pub fn Search.step(edit self) {
@@ -100,23 +128,35 @@ pub fn Search.step(edit self) {
   claim @scope() == (old self).scope() and @typed() == (old self).typed()
   claim @steps_left() < (old self).steps_left()
 
-  if not @finder.is_ready(@mistakes, @way) { return @finder.advance(@mistakes, @way) }
-  add_matches(edit @taken, @finder, @mistakes, @way)
-  if @way is :start and @finder.is_any_word() {
+  if not @finders.get(@accents).is_ready(@mistakes, @way) {
+    return @finders.advance(@accents, @mistakes, @way)
+  }
+
+  add_matches(edit @taken, @finders, @accents, @mistakes, @way)
+  if @way is :start and @finders.get(@accents).is_any_word() {
     @way = :inside
   } else if @way is :inside and @mistakes == 0 {
     @way = :scattered
+  } else if @accents is :kept and @finders.has_accents() {
+    (@accents, @way) = (:ignored, :start)
   } else {
-    (@mistakes, @way) = (@mistakes + 1, :start)
+    (@accents, @mistakes, @way) = (:ignored, @mistakes + 1, :start)
   }
 }
 
 // Adds the most popular phrases whose best match is of that grade, while there's room.
-fn add_matches(edit taken: List<Match>, finder: Finder, mistakes: Mistakes, way: Way) {
-  spec scope = finder.scope()
-  spec typed = finder.typed()
-  spec grade = grade_of(mistakes, way)
-  proved require finder.is_ready(mistakes, way) and (way is not :scattered or mistakes == 0)
+fn add_matches(
+  edit taken: List<Match>,
+  finders: Finders,
+  accents: Accents,
+  mistakes: Mistakes,
+  way: Way,
+) {
+  spec scope = finders.scope()
+  spec typed = finders.typed()
+  spec grade = grade_of(accents, mistakes, way)
+  proved require finders.get(accents).is_ready(mistakes, way)
+  proved require mistakes == 0 or (accents is :ignored and way is not :scattered)
   proved require is_best_before(scope, typed, taken, grade, 0)
   claim is_best_before(scope, typed, taken, grade + 1, 0)
 
@@ -125,8 +165,8 @@ fn add_matches(edit taken: List<Match>, finder: Finder, mistakes: Mistakes, way:
     invariant is_best_before(scope, typed, taken, grade, from)
     decreases no_phrase - from
 
-    proof ranking.has_passed_few(scope, typed, taken, mistakes, way, from)
-    rank = finder.best_from(mistakes, way, from)
+    proof ranking.has_passed_few(scope, typed, taken, accents, mistakes, way, from)
+    rank = finders.get(accents).best_from(mistakes, way, from)
     if rank == no_phrase { return }
 
     // A phrase that's been taken has a better match.
@@ -139,7 +179,7 @@ fn add_matches(edit taken: List<Match>, finder: Finder, mistakes: Mistakes, way:
       ranking.has_earlier(scope, typed, taken, grade, from, better)
     }
 
-    if is_new { taken.push(Match { rank, mistakes, way }) }
+    if is_new { taken.push(Match { rank, accents, mistakes, way }) }
     from = rank + 1
   }
 }

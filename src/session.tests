@@ -56,8 +56,10 @@ test "a long line that isn't a request is an error" {
 }
 
 // The positions of the marked letters, as the model finds them for the phrase's best match.
-fn expected_marks(typed: [Char], key: [Char]) -> List<Int> {
-  (mistakes, way, start) = model.best_match(typed, key, any_word: true)
+fn expected_marks(text: [Char], phrase: [Char]) -> List<Int> {
+  (mistakes, is_corrected, way, start) = model.best_match(text, phrase, any_word: true)
+  typed = if is_corrected { model.unaccented(text) } else { copy text }
+  key = if is_corrected { model.unaccented(phrase) } else { copy phrase }
   if way == 2 { return model.scattered_marks(typed, key) }
 
   // An inside match is marked as a start match would be, if the phrase began there.
