@@ -153,6 +153,62 @@ test "with little room, and any edits, a search stays within it and finds the sa
   }
 }
 
+test "an exact match is never left out for accents, nor an accent's match for a mistake" {
+  expect suggest(["éa", "èb", "êc", "ëd", "ēe", "ef"], "e")
+    == ["ef 0", "éa 0", "èb 0", "êc 0", "ëd 0"]
+  expect suggest(["ea", "eb", "ec", "ed", "ee", "éf"], "é")
+    == ["éf 0", "ea 0", "eb 0", "ec 0", "ed 0"]
+  expect suggest(["sana", "sanb", "sanc", "sand", "sane", "śãø"], "sao")
+    == ["śãø 0", "sana 1", "sanb 1", "sanc 1", "sand 1"]
+}
+
+test "the longest text can have every accent wrong, and two mistakes too" {
+  phrase = "é".repeat(256)
+  expect suggest([phrase], "b{each("e", "è").repeat(254)}b") == ["{phrase} 2"]
+}
+
+test "with accents in the list, the text or both, every short text agrees with the model" {
+  set_time_limit(120s)
+  any_word = each(false, true)
+  var keys = model.all_words(each("ab ", "aáb "), 6), rng = random.new(1)
+  rng.shuffle(edit keys)
+  keys.truncate(each(6, 30))
+  index = Index.new(keys, any_word)
+  var search = Search.new(index, [])
+  for typed in model.all_words("aáàb ", 4) + keys.map(key => key.reversed() + ['à']) {
+    search.retype(typed)
+    expected = model.best(keys, typed, any_word)
+    expect search.finish() == expected and fresh(index, typed) == expected
+  }
+}
+
+fn with_c_as(letter: Char, text: [Char]) -> List<Char> {
+  text.map(other => if other == 'c' { letter } else { other })
+}
+
+test "as accents come and go, with little room and any edits, a search finds the model's list" (
+  words: List<List<Letter>>,
+  changes: List<(Edit, u8, u8)>,
+) {
+  set_time_limit(120s)
+  any_word = each(false, true)
+  (in_list, in_text) = each(('c', 'á'), ('á', 'á'), ('á', 'à'))
+  keys = model.distinct_keys(words).map(key => with_c_as(in_list, key))
+  var typed = List<Char>(), search = Search.new(Index.new(keys, any_word), [])
+  for (change, turns, room) in changes {
+    typed = with_c_as(in_text, edited(typed, change))
+    search.retype(typed)
+    for _ in 0..turns % 32 {
+      if search.is_done() { break }
+      search.take_turn(room)
+      expect search.saved_size() <= room
+    }
+
+    var finished = copy search
+    expect finished.finish() == model.best(keys, typed, any_word)
+  }
+}
+
 // What the search below keeps besides its spots: three rows of eight cells.
 const empty_cells = 3 * 8 * 3
 
@@ -205,6 +261,14 @@ test "with any word, a keystroke still pays only for its own letter" {
   expect search.count_steps("intrenatio") == 6 * 11 + 7 + 1
   expect search.count_steps("intrenation") == 6 + 7
   expect search.count_steps("intrenati") == 7 + 1
+}
+
+// The exact matches add a row of cells, and a grade to rank.
+test "with accents, a keystroke still pays only for its own letter" {
+  var search = Search.new(Index.new(["intérnational".char_list()]), [])
+  expect search.count_steps("intrenatio") == 4 * (11 + 1)
+  expect search.count_steps("intrenatioñ") == 4 * (1 + 1)
+  expect search.count_steps("intrenati") == 4
 }
 
 test "the work of a search that was cut short is reused too" {

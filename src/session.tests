@@ -69,12 +69,13 @@ fn expected_marks(text: [Char], phrase: [Char]) -> List<Int> {
 
 test "with any word, each keystroke is shown the best matches' marks, whatever came before" {
   set_time_limit(120s)
-  var keys = model.all_words("ab -", 7).filter(key => key.size > 4), rng = random.new(1)
+  (in_list, in_text) = each(("ab -", "ab "), ("aáb ", "aá "), ("aáb ", "àb "))
+  var keys = model.all_words(in_list, 7).filter(key => key.size > 4), rng = random.new(1)
   rng.shuffle(edit keys)
   keys.truncate(each(5, 30))
   catalog = Catalog.new(keys.map(key => key.map(letter => "{letter}").join("")), any_word: true)
   var session = Session.new(catalog)
-  for number, typed in model.all_words("ab ", 6).sorted() {
+  for number, typed in model.all_words(in_text, 6).sorted() {
     _ = session.receive("ask a {number} \"{typed.map(letter => "{letter}").join("")}\"\n")
     while session.has_work() { session.step() }
     reply = session.take_output()
