@@ -29,4 +29,5 @@ fn check_full_house(stem: Str, any_word: Bool) {
 fn main() {
   check_full_house("z".repeat(255), any_word: false)
   check_full_house("z ".repeat(127) + "z", any_word: true)
+  check_full_house("ż ".repeat(127) + "ż", any_word: true)
 }

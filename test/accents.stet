@@ -1,0 +1,72 @@
+// Tries a million phrases, of which a third have accents.
+import net
+import random
+import ./support/front_end { ask, connect, with_server }
+
+const max_boxes = 2000
+
+fn random_word(edit rng: random.Rng, size: Size) -> Text {
+  var word = ""
+  for _ in 0..size { word.push_char(Char(u8(Int('a') + rng.below(26)))) }
+  word
+}
+
+// Each phrase has three words. The first is "cafe" in a third of them, "café" in a third, and "bar"
+// in the rest.
+fn phrases_of(edit rng: random.Rng) -> List<Text> {
+  vocabulary = List.filled_by(50_000, i => random_word(edit rng, 4 + i % 5))
+  List.filled_by(1_000_000, i => {
+    var phrase: Text = ["cafe", "café", "bar"][i % 3]
+    for _ in 0..2 { phrase += " " + vocabulary[rng.below(vocabulary.size)] }
+    phrase
+  })
+}
+
+// Each text is typed a letter at a time, and has to find its phrase, with no mistakes, just
+// as a new box does.
+fn check_typing(port: net.Port, phrases: [Text], retold: fn(Str) -> Text) {
+  var front = connect(port), number = 0
+  for i, phrase in phrases {
+    var text = "", last = ""
+    for letter in retold(phrase).chars {
+      text.push_char(letter)
+      number += 1
+      front.socket.add(ask("typing", number, text))
+      last = front.reply().suggestions
+    }
+
+    front.socket.add(ask("{i}", 1, text))
+    if last != front.reply().suggestions { panic("the last reply isn't that of a fresh search") }
+    if not last.contains("\"{phrase}\",\"mistakes\":0") { panic("an accent cost a mistake") }
+  }
+}
+
+// No phrase has exactly this text, and two thirds of them have it with another accent or none.
+// Looking through those for an exact one would take minutes in all.
+fn check_wrong_accent(port: net.Port) {
+  var front = connect(port)
+  start = Clock.monotonic()
+  for i in 0..max_boxes { front.socket.add(ask("{i}", 1, "cafè ")) }
+  for _ in 0..max_boxes {
+    if front.reply().suggestions.count(`"mistakes":0`) != 5 { panic("an accent cost a mistake") }
+  }
+
+  if Clock.monotonic() - start > 10s { panic("a wrong accent was slow") }
+}
+
+fn main() {
+  var rng = random.new(5)
+  phrases = phrases_of(edit rng)
+  with_server(phrases, "4G", any_word: true, port => {
+    wanted = phrases[..600]
+    check_typing(port, wanted, phrase => phrase.replace("é", "e"))
+    check_typing(port, wanted, phrase => phrase.replace("é", "è").replace("o", "ø"))
+    check_typing(port, wanted, phrase => phrase[phrase.find_or_end(' ') + 1..].replace("a", "ã"))
+    check_typing(
+      port,
+      wanted,
+      phrase => phrase.replace("é", "e").words().list().reversed().join(" "),
+    )
+    check_wrong_accent(port)
+  })
+}
