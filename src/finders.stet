@@ -15,7 +15,7 @@ pub type Finders { index: Index, plain: Finder, exact: Finder?, pub readonly sav
   } else {
     not @index.has_accents and @plain.typed() == plain_of(@plain.typed())
   }
-  claim @saved_size == @plain.saved_size + (@exact?.saved_size else 0)
+  claim 0 <= @saved_size == @plain.saved_size + (@exact?.saved_size else 0)
 
 pub fn Finders.new(index: Index, take typed: List<Char>) -> Finders {
   claim result.scope() == index.scope() and result.typed() == old typed and result.saved_size == 0

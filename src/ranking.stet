@@ -162,6 +162,19 @@ pub proof fn has_passed_few(
   }
 }
 
+// With no accent in the list or the text, there's no match that only needs its accents corrected.
+pub proof fn no_accents_to_correct(scope: Scope, typed: [Char], list: [Match]) {
+  require scope.plain() == scope, plain_of(typed) == typed
+  require is_best_before(scope, typed, list, grade_of(:ignored, 0, :start), 0)
+  claim is_best_before(scope, typed, list, grade_of(:ignored, 1, :start), 0)
+
+  prove every found: Match {
+    if found.accents is :ignored and found.mistakes == 0 and scope.finds(typed, found) {
+      scope.finds(typed, Match { ..found, accents: :kept }) and not is_match(scope, typed, found)
+    }
+  }
+}
+
 // A text has only one best list, so a search that reuses work gives that of a fresh one.
 pub proof fn best_is_unique(scope: Scope, typed: [Char], a: [Match], b: [Match]) {
   require is_best(scope, typed, a), is_best(scope, typed, b)

@@ -140,6 +140,10 @@ pub fn Search.step(edit self) {
   } else if @accents is :kept and @finders.has_accents() {
     (@accents, @way) = (:ignored, :start)
   } else {
+    proof if @accents is :kept {
+      ranking.no_accents_to_correct(@finders.scope(), @finders.typed(), @taken)
+    }
+
     (@accents, @mistakes, @way) = (:ignored, @mistakes + 1, :start)
   }
 }
