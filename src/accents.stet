@@ -1,5 +1,6 @@
 // Which letters are accented forms of others. This is for letters whose case is folded already.
 import unicode
+import ./words { is_word_letter }
 
 // Whether an accented letter differs from its plain form, when a text is compared with a phrase.
 pub type Accents = kept | ignored
@@ -19,11 +20,23 @@ fn look_up(letter: Char) -> Char {
   undecomposed(letter) else letter
 }
 
-// The plain form of each character, as far as the last block that has accented letters.
-const plain_forms: List<Char> =
+// The plain form of each character. None turns a letter of a word into a separator, or back.
+type PlainForms = List<Char>
+  where every code, form in it {
+    code < 0xd800
+      and Char.of(u32(code)) is some(letter)
+      and is_word_letter(form) == is_word_letter(letter)
+  }
+
+// This goes as far as the last block that has accented letters.
+const plain_forms: PlainForms =
   List.filled_by(0x1f00, code => look_up(Char.of(u32(code)) else panic("not a character")))
 
 pub fn plain_letter(letter: Char) -> Char { plain_forms.get(Int(letter)) else letter }
+
+pub proof fn keeps_words(letter: Char) {
+  claim is_word_letter(plain_letter(letter)) == is_word_letter(letter)
+}
 
 pub spec fn plain_of(text: [Char]) -> [Char] { text.map(letter => plain_letter(letter)) }
 
