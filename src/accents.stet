@@ -34,12 +34,9 @@ const plain_forms: PlainForms =
 
 pub fn plain_letter(letter: Char) -> Char { plain_forms.get(Int(letter)) else letter }
 
-pub proof fn keeps_words(letter: Char) {
-  claim is_word_letter(plain_letter(letter)) == is_word_letter(letter)
-}
-
 pub spec fn plain_of(text: [Char]) -> [Char] { text.map(letter => plain_letter(letter)) }
 
+// The letters that a match has to agree with.
 pub spec fn seen(text: [Char], accents: Accents) -> [Char] {
   if accents is :kept { text } else { plain_of(text) }
 }

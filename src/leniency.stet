@@ -2,11 +2,11 @@
 import ./accents { plain_letter, plain_of }
 import ./alignments { Mistakes }
 import ./phrases { Rank }
-import ./ranking { Match, Scope, Way, allowance, is_best, is_match, max_matches }
+import ./ranking { Match, Scope, Way, allowance, is_best, max_matches }
 import ./scattering { is_placing, is_scattered }
 import ./spelling { aligns, is_within }
 import ./tails { is_inside, is_inside_at }
-import ./words { is_word_letter, is_word_start, words_of }
+import ./words { is_word_letter, words_of }
 
 // Say that `meant` matches a phrase as it's spelled, where a wrong accent would be a mistake. Then
 // a text that differs from it only in accents has that phrase with no more mistakes than that, or
@@ -27,7 +27,6 @@ pub proof fn accents_cost_nothing(
 
   plain_matches_too(scope, meant, rank, mistakes, way)
   spec corrected = Match { rank, accents: :ignored, mistakes, way }
-  prove typed.size == plain_of(typed).size and meant.size == plain_of(meant).size
   is_shown_or_beaten(scope, typed, list, corrected)
 }
 
@@ -77,7 +76,6 @@ proof fn plain_matches_too(scope: Scope, text: [Char], rank: Rank, mistakes: Mis
   claim scope.plain().has(plain_of(text), rank, mistakes, way)
 
   spec key = scope.keys[rank]
-  prove scope.plain().keys[rank] == plain_of(key)
   plain_is_within(text, key, mistakes)
   plain_is_inside(text, key, mistakes)
   plain_is_scattered(text, key)
@@ -98,7 +96,6 @@ proof fn plain_aligns(text: [Char], key: [Char], size: Int, mistakes: Int) {
   plain_aligns(before, key, size, mistakes - 1)
   plain_aligns(text, key, size - 1, mistakes - 1)
   if text.size > 1 {
-    prove plain_of(text[..text.size - 2]) == plain_of(text)[..text.size - 2]
     plain_aligns(text[..text.size - 2], key, size - 2, mistakes - 1)
   }
 }
@@ -113,20 +110,9 @@ proof fn plain_is_within(text: [Char], key: [Char], mistakes: Int) {
   }
 }
 
-proof fn same_word_starts(key: [Char]) {
-  claim every at: Int { is_word_start(plain_of(key), at) == is_word_start(key, at) }
-
-  prove every letter in key {
-    is_word_letter(plain_letter(letter)) == is_word_letter(letter)
-  } by {
-    accents.keeps_words(letter)
-  }
-}
-
 proof fn plain_is_inside(text: [Char], key: [Char], mistakes: Int) {
   claim if is_inside(text, key, mistakes) { is_inside(plain_of(text), plain_of(key), mistakes) }
 
-  same_word_starts(key)
   prove every at in 0..key.size {
     if is_inside_at(text, key, at, mistakes) {
       is_inside_at(plain_of(text), plain_of(key), at, mistakes)
@@ -147,8 +133,6 @@ proof fn same_parts(text: [Char]) {
 
   prove every letter in text {
     is_word_letter(plain_letter(letter)) == is_word_letter(letter)
-  } by {
-    accents.keeps_words(letter)
   }
 
   spec first = text.find_where(letter => not is_word_letter(letter))
@@ -175,7 +159,6 @@ proof fn plain_is_scattered(text: [Char], key: [Char]) {
 
   same_parts(text)
   same_words(parts_of(text))
-  same_word_starts(key)
   prove words_of(plain_of(text)) == words_of(text).map(word => plain_of(word))
   prove every places: List<Size> {
     if is_placing(places, words_of(text), key) {

@@ -80,7 +80,8 @@ pub spec fn Search.steps_left(self) -> Int {
   claim @scope().any_word
     or result <= (if @finders.has_accents() { 6 } else { 3 }) * (@typed().size + 2)
 
-  scans = if @mistakes > 0 {
+  // The passes that allow no mistakes and aren't over. With --any-word, each ends in a scan.
+  passes = if @mistakes > 0 {
     0
   } else if @accents is :kept and @finders.has_accents() {
     2
@@ -89,12 +90,12 @@ pub spec fn Search.steps_left(self) -> Int {
   }
 
   if not @scope().any_word {
-    return @finders.missing_cells() + scans + min(3 - @mistakes, 2)
+    return @finders.missing_cells() + passes + min(3 - @mistakes, 2)
   }
 
   // A scan may forget every cell, so until it's over they're all still to come.
   cells = if @way is :scattered { 0 } else { @finders.missing_cells() }
-  repeats = scans * 12 * (@typed().size + 1)
+  repeats = passes * 12 * (@typed().size + 1)
   cells
     + repeats
     + @finders.unscanned()
