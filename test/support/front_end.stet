@@ -28,13 +28,13 @@ pub fn FrontEnd.next(edit self) -> Reply? {
 
 pub fn FrontEnd.reply(edit self) -> Reply { @next() else panic("the connection closed early") }
 
-// Runs `check` against a server for these phrases, which then has to stop cleanly.
-pub fn with_server<T, E>(
-  phrases: [Text],
-  memory_limit: Setting,
-  check: fn(net.Port) -> T fails E,
-  any_word: Bool = false,
-) -> T {
+// Whether the server said that it's listening, or else its exit code.
+pub unique type Launch = listening(Server) | exited(Int)
+
+pub unique type Server { pub port: net.Port, process: exec.Child }
+
+// Starts a server for these phrases. `log` is where its standard error goes.
+pub fn launch(phrases: [Text], memory_limit: Setting, any_word: Bool, log: exec.Stdio) -> Launch {
   program = Env.get("PROGRAM") else panic("PROGRAM isn't set")
   port = settings.port("PORT") else panic("PORT isn't set")
   var file = "", rng = random.new(1)
@@ -45,10 +45,27 @@ pub fn with_server<T, E>(
   if any_word { options.push("--any-word") }
   command = exec.any_program(program, options)
   limit = exec.EnvVar { name: "STET_MEMORY", value: memory_limit }
-  start = exec.Start { output: :pipe, error: :inherit, settings: [limit] }
-  :started(server) = exec.start(command, start) else panic("the server didn't start")
-  if Exec.stream(server, :output)?.next() is none { panic("the server didn't start") }
-  outcome = check(port)
-  if exec.stop(server, :term, 10s) is not :exited(0) { panic("the server didn't stop cleanly") }
+  start = exec.Start { output: :pipe, error: log, settings: [limit] }
+  :started(process) = exec.start(command, start) else panic("the server didn't start")
+  if Exec.stream(process, :output)?.next() is not none { return :listening(Server { port, process }) }
+  :exited(code) = Exec.wait(process) else panic("the server was killed")
+  :exited(code)
+}
+
+pub fn Server.stop(take self) {
+  if exec.stop(@process, :term, 10s) is not :exited(0) { panic("the server didn't stop cleanly") }
+}
+
+// Runs `check` against a server for these phrases, which then has to stop cleanly.
+pub fn with_server<T, E>(
+  phrases: [Text],
+  memory_limit: Setting,
+  check: fn(net.Port) -> T fails E,
+  any_word: Bool = false,
+) -> T {
+  :listening(server) = launch(phrases, memory_limit, any_word, :inherit)
+    else panic("the server didn't start")
+  outcome = check(server.port)
+  server.stop()
   outcome
 }
