@@ -21,6 +21,7 @@ data Options is cli.Cli {
 fn main() {
   Options { listen: address, phrases: file, any_word } = cli.read<Options>("suggest")
   catalog = Catalog.new(phrases.parse(io.read(file.path())), any_word)
+  talk.check_room()
   has_listened = listener.serve(
     address.host,
     address.port,

@@ -97,6 +97,23 @@ fn search_and_reply(edit connection: Connection, edit session: Session) fails En
   if not tasks.yield_now() { fail EndReason.aborted }
 }
 
+// The process has too little memory left to serve anyone. Both sizes are in bytes.
+pub data NoRoom { used: Int, limit: Int }
+
+NoRoom is Shown {
+  fn text(self) -> LogLine {
+    (used, limit) = (@used >> 20, @limit >> 20)
+    "with its phrases, the server uses {used} MB, over two thirds of its {limit} MB memory limit"
+  }
+}
+
+// Fails if the process is already using so much that it would end the larger connections.
+pub fn check_room() fails NoRoom {
+  limit = runtime.read(:memory_limit) else return
+  used = runtime.read(:memory) else return
+  if used > limit / 3 * 2 { fail NoRoom { used, limit } }
+}
+
 // Many connections' saved work can add up to more than the process has. It begins to end the larger
 // connections at about two thirds of its limit. This stops soon enough to leave room for the boxes
 // themselves, of all the connections that the listener admits.

@@ -47,7 +47,10 @@ pub fn launch(phrases: [Text], memory_limit: Setting, any_word: Bool, log: exec.
   limit = exec.EnvVar { name: "STET_MEMORY", value: memory_limit }
   start = exec.Start { output: :pipe, error: log, settings: [limit] }
   :started(process) = exec.start(command, start) else panic("the server didn't start")
-  if Exec.stream(process, :output)?.next() is not none { return :listening(Server { port, process }) }
+  if Exec.stream(process, :output)?.next() is not none {
+    return :listening(Server { port, process })
+  }
+
   :exited(code) = Exec.wait(process) else panic("the server was killed")
   :exited(code)
 }
@@ -63,8 +66,8 @@ pub fn with_server<T, E>(
   check: fn(net.Port) -> T fails E,
   any_word: Bool = false,
 ) -> T {
-  :listening(server) = launch(phrases, memory_limit, any_word, :inherit)
-    else panic("the server didn't start")
+  :listening(server) =
+    launch(phrases, memory_limit, any_word, :inherit) else panic("the server didn't start")
   outcome = check(server.port)
   server.stop()
   outcome
