@@ -28,6 +28,12 @@ pub fn FrontEnd.next(edit self) -> Reply? {
 
 pub fn FrontEnd.reply(edit self) -> Reply { @next() else panic("the connection closed early") }
 
+// Reads a line, and returns whether it says that the server is full.
+pub fn FrontEnd.is_refused(edit self) -> Bool {
+  if not @socket.next_line(edit @lines) { panic("the connection closed early") }
+  @lines.line() == "error full"
+}
+
 // Whether the server said that it's listening, or else its exit code.
 pub unique type Launch = listening(Server) | exited(Int)
 

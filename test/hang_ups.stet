@@ -1,0 +1,70 @@
+// Front ends that have hung up mustn't keep others out. One that still listens gets every answer.
+import net
+import random
+import tasks
+import ./support/front_end { FrontEnd, Reply, ask, connect, with_server }
+
+const memory_limit: Setting = "320M"
+const admitted = 10
+
+fn random_word(edit rng: random.Rng) -> Text {
+  var word = ""
+  for _ in 0..4 {
+    word.push_char(Char.of(u32(Int('一') + rng.below(5000))) else panic("not a letter"))
+  }
+
+  word
+}
+
+// A search for a whole one of these takes about 10 ms.
+fn costly_phrases() -> List<Text> {
+  var rng = random.new(7)
+  List.filled_by(100_000, _ => "{random_word(edit rng)} {random_word(edit rng)}")
+}
+
+fn ask_for_each(phrases: [Text]) -> Text {
+  List.filled_by(phrases.size, i => ask("{i}", 1, phrases[i])).join("")
+}
+
+// Returns a front end that has had one answer, or none if the server is full.
+fn try_to_join(port: net.Port) -> FrontEnd? {
+  var front = connect(port)
+  front.socket.add(ask("first", 1, ""))
+  if front.is_refused() { none } else { front }
+}
+
+// Keeps trying to join, which has to work within five seconds.
+fn newcomer(port: net.Port) -> FrontEnd {
+  start = Clock.monotonic()
+  loop {
+    joined = try_to_join(port)
+    if Clock.monotonic() - start > 5s { panic("a newcomer was kept out") }
+    if take joined is some(front) { return front }
+    _ = tasks.sleep(50ms)
+  }
+}
+
+// It closes only its sending side, and has to get the same answers as fresh searches give.
+fn check_still_listening(port: net.Port, take front: FrontEnd, phrases: [Text]) {
+  front.socket.add(ask_for_each(phrases))
+  Net.shutdown(front.socket)
+  var replies = Map<Text, Reply>()
+  while front.next() is some(reply) { replies[reply.box] = reply }
+
+  var fresh = newcomer(port)
+  for i, phrase in phrases {
+    fresh.socket.add(ask("{i}", 1, phrase))
+    if replies.get("{i}") != fresh.reply() { panic("a box didn't get a fresh search's answer") }
+  }
+}
+
+fn main() {
+  phrases = costly_phrases()
+  with_server(phrases, memory_limit, any_word: true, port => {
+    var fronts = List.filled_by(admitted, _ => newcomer(port))
+    if try_to_join(port) is not none { panic("the server isn't full") }
+    for edit front in fronts { front.socket.add(ask_for_each(phrases[..500])) }
+    fronts.clear()
+    check_still_listening(port, newcomer(port), phrases[..50])
+  })
+}
