@@ -19,6 +19,10 @@ pub const usual_room = Room { own: 4096, spare: 16 << 20 }
 // a box's own room is withheld.
 pub type Memory = ample | low | exhausted
 
+// Whether the front end may still send. Once it has stopped it may also have gone, and only a reply
+// can show that.
+pub type Input = open | ended
+
 type SearchBox {
   newest: RequestNumber,
   is_waiting: Bool = false,
@@ -189,7 +193,7 @@ pub fn Boxes.close(edit self, name: BoxName) {
 }
 
 // Takes a step for the first box in line. Returns its answer if that finished its search.
-pub fn Boxes.step(edit self, memory: Memory = :ample) -> Answer? {
+pub fn Boxes.step(edit self, memory: Memory = :ample, input: Input = :open) -> Answer? {
   require @has_work()
   spec before = old self
   spec first = before.line.items()[0]
@@ -204,6 +208,9 @@ pub fn Boxes.step(edit self, memory: Memory = :ample) -> Answer? {
   } else {
     @line.items() == before.line.items()[1..] + if result is none { [first] } else { [] }
   }
+
+  // A front end that may have gone is never more than one search away from a reply.
+  claim if input is :ended and result is none { @line.items() == before.line.items() }
 
   // A scan for scattered words gives way after each step, however long it is.
   claim if before.open[first].search.is_scanning() and @open[first].search.is_scanning() {

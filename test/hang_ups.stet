@@ -6,6 +6,7 @@ import ./support/front_end { FrontEnd, Reply, ask, connect, with_server }
 
 const memory_limit: Setting = "320M"
 const admitted = 10
+const max_boxes = 2000
 
 fn random_word(edit rng: random.Rng) -> Text {
   var word = ""
@@ -58,13 +59,47 @@ fn check_still_listening(port: net.Port, take front: FrontEnd, phrases: [Text]) 
   }
 }
 
+// What a front end does between its last request and closing its socket.
+type Parting = nothing | half_a_line | bad_command | bad_command_and_more | read_one_answer
+
+fn say_goodbye(edit front: FrontEnd, parting: Parting) {
+  match parting {
+    :nothing => {}
+    :half_a_line => front.socket.add("ask 0 2 \"")
+    :bad_command => front.socket.add("bye\n")
+    :bad_command_and_more => front.socket.add("bye\n".repeat(50_000))
+    :read_one_answer => {
+      Net.shutdown(front.socket)
+      _ = front.reply()
+    }
+  }
+}
+
+// Each of these is in the server within five seconds of the one before, and then it's full.
+fn fill_server(port: net.Port) -> List<FrontEnd> {
+  fronts = List.filled_by(admitted, _ => newcomer(port))
+  if try_to_join(port) is not none { panic("the server isn't full") }
+  fronts
+}
+
+// However they leave, and however many boxes they have, all of their places are soon free.
+fn check_hanging_up(port: net.Port, phrases: [Text]) {
+  var fronts = fill_server(port)
+  for parting in Parting.all {
+    for edit front in fronts { front.socket.add(ask_for_each(phrases[..max_boxes - 1])) }
+    for edit front in fronts { say_goodbye(edit front, parting) }
+    fronts.clear()
+    fronts = fill_server(port)
+  }
+}
+
 fn main() {
   phrases = costly_phrases()
   with_server(phrases, memory_limit, any_word: true, port => {
-    var fronts = List.filled_by(admitted, _ => newcomer(port))
-    if try_to_join(port) is not none { panic("the server isn't full") }
+    var fronts = fill_server(port)
     for edit front in fronts { front.socket.add(ask_for_each(phrases[..500])) }
     fronts.clear()
     check_still_listening(port, newcomer(port), phrases[..50])
+    check_hanging_up(port, phrases)
   })
 }
