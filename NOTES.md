@@ -19,8 +19,10 @@
    before.
 4. My box never gets older suggestions after newer ones, and a request that I've replaced isn't
    searched for any further.
-5. Nothing that's typed in another box changes or cancels my suggestions, or takes my turn.
-6. My last keystroke is always answered.
+5. Nothing that's typed in another box changes or cancels my suggestions, or takes my turn. Once
+   the front end has stopped sending, its boxes needn't take equal turns.
+6. My last keystroke is always answered, if the front end is still listening, even after it has
+   stopped sending.
 7. Only letters that I typed are marked, in the part that matched, and no more often than I typed
    them. A letter whose accent was corrected counts as typed.
 8. With `--any-word`, a phrase that has all the words that I typed, in any order, is never below a
@@ -66,5 +68,5 @@
 - The server admits a connection for each 32 MB of its memory limit. When it's full, one that has
   never sent anything may get `error full`, to make room for a new one. One that has sent a line
   keeps its place while it's idle.
-- If the front end closes its sending side or sends a bad command, the requests before that are
-  still answered. So are those that were read before a shutdown, for about three seconds.
+- If the front end sends a bad command, the requests before that are still answered, and whatever
+  follows it is ignored. Those that were read before a shutdown are answered for about three seconds.

@@ -1,6 +1,7 @@
 // The search boxes of one connection. Each has at most one request, its newest, and those that
 // await an answer take turns at their searches. A turn is one step, or as many as it takes until
-// the box's work fits in its room. So only one box at a time has more than that.
+// the box's work fits in its room. So only one box at a time has more than that. Once the input has
+// ended, they're answered one by one instead.
 import ./index { Index }
 import ./protocol { BoxName, Refusal, Request, RequestNumber, Typed }
 import ./ranking { Match, is_best }
@@ -200,12 +201,12 @@ pub fn Boxes.step(edit self, memory: Memory = :ample, input: Input = :open) -> A
   claim @leaves_others(before, first) and identical(@index, before.index)
   claim @open.has(first) and @open[first].newest == before.open[first].newest
 
-  // A box only stays first while it has more work than it may keep.
+  // While the input is open, a box only stays first if it has more work than it may keep.
   claim if @is_mid_turn {
     result is none
       and @line.items() == before.line.items()
       and @open[first].search.saved_size() > if memory is :exhausted { 0 } else { @room.own }
-  } else {
+  } else if input is :open or result is not none {
     @line.items() == before.line.items()[1..] + if result is none { [first] } else { [] }
   }
 
@@ -260,7 +261,7 @@ pub fn Boxes.step(edit self, memory: Memory = :ample, input: Input = :open) -> A
   box.borrowed = if @is_mid_turn { 0 } else { max(box.search.saved_size() - @room.own, 0) }
   @lent = lent_to_others + box.borrowed
   if not box.search.is_done() {
-    if @is_mid_turn { @line.push_front(name) } else { @line.push_back(name) }
+    if @is_mid_turn or input is :ended { @line.push_front(name) } else { @line.push_back(name) }
     return none
   }
 

@@ -13,10 +13,10 @@ fn Boxes.enter(edit self, box: Str, number: Int, text: Str) -> Refusal? {
 }
 
 // Takes steps until no box is waiting, and returns the requests in the order of their answers.
-fn Boxes.finish(edit self, memory: Memory = :ample) -> List<Text> {
+fn Boxes.finish(edit self, memory: Memory = :ample, input: Input = :open) -> List<Text> {
   var answered = List<Text>()
   while @has_work() {
-    if @step(memory) is some(answer) {
+    if @step(memory, input) is some(answer) {
       answered.push("{answer.request.box} {answer.request.number}")
     }
   }
@@ -46,6 +46,13 @@ test "a quick search isn't kept waiting by a slow one that came first" {
   _ = boxes.enter("slow", 1, "abcabcabcabc")
   _ = boxes.enter("quick", 1, "a")
   expect boxes.finish() == ["quick 1", "slow 1"]
+}
+
+test "once the input has ended, the boxes are answered one by one, in their order in line" {
+  var boxes = new_boxes(each(usual_room, Room { own: 2, spare: 0 }))
+  _ = boxes.enter("slow", 1, "abcabcabcabc")
+  _ = boxes.enter("quick", 1, "a")
+  expect boxes.finish(each(Memory.all), :ended) == ["slow 1", "quick 1"]
 }
 
 test "a box that's retyped at every turn doesn't take another's turns" {
@@ -166,10 +173,10 @@ fn Ledger.check_ask(edit self, edit boxes: Boxes, box: Str, number: Int, text: L
   expect refusal == if text is none { some(Refusal.bad_text) } else { none }
 }
 
-fn Ledger.check_step(edit self, edit boxes: Boxes, memory: Memory = :ample) {
+fn Ledger.check_step(edit self, edit boxes: Boxes, memory: Memory, input: Input = :open) {
   expect boxes.has_work() == not @owed.is_empty()
   if not boxes.has_work() { return }
-  answer = boxes.step(memory) else return
+  answer = boxes.step(memory, input) else return
   expect @newest.get(answer.request.box) == Int(answer.request.number)
   expect @owed.swap_remove(answer.request.box) == answer.typed
   found = answer.matches.map(one => (Int(one.mistakes), Int(one.rank)))
@@ -179,6 +186,8 @@ fn Ledger.check_step(edit self, edit boxes: Boxes, memory: Memory = :ample) {
 test "however boxes interleave, just each one's newest request is answered, once" (
   events: List<Event>,
   tight: (u8, u8)?,
+  last_memory: Memory,
+  last_input: Input,
 ) {
   room = tight.map(((own, spare)) => Room { own: own % 64, spare }) else usual_room
   any_word = each(false, true)
@@ -196,6 +205,6 @@ test "however boxes interleave, just each one's newest request is answered, once
     }
   }
 
-  while boxes.has_work() { ledger.check_step(edit boxes) }
+  while boxes.has_work() { ledger.check_step(edit boxes, last_memory, last_input) }
   expect ledger.owed.is_empty()
 }

@@ -345,6 +345,15 @@ test "a bad text is refused, and a line that isn't a command closes the connecti
   })
 }
 
+test "until the front end stops sending, boxes take turns even after a bad command" {
+  with_server(() => {
+    requests = ["slow", "slower"].map(box => "ask {box} 1 \"{"x".repeat(256)}\"\n").join("")
+    reply = write_bytes("a", requests + "ask quick 1 \"{"x".repeat(100)}\"\nhello\n", 1s)
+    expect reply.bytes()
+      == "suggest quick 1 []\nsuggest slow 1 []\nsuggest slower 1 []\nerror bad_command\n"
+  })
+}
+
 test "a shutdown doesn't wait for an idle front end" {
   with_server(() => {
     expect send("a", [`ask box 1 "x"`]) == ["suggest box 1 []"]

@@ -1,6 +1,6 @@
 // Turns one connection's input into its output. Nothing here waits.
 import ./alignments
-import ./boxes { Answer, Boxes, Memory, usual_room }
+import ./boxes { Answer, Boxes, Input, Memory, usual_room }
 import ./catalog { Catalog }
 import ./protocol { Command, Suggestion }
 
@@ -74,7 +74,7 @@ pub fn Session.is_mid_turn(self) -> Bool { @boxes.is_mid_turn }
 
 pub fn Session.is_idle(self) -> Bool { not @has_work() and @output.is_empty() }
 
-pub fn Session.step(edit self, memory: Memory = :ample) {
+pub fn Session.step(edit self, memory: Memory = :ample, input: Input = :open) {
   require @has_work()
 
   // A panic would end every box on the connection. No recursion goes deeper than a phrase is long.
@@ -82,8 +82,8 @@ pub fn Session.step(edit self, memory: Memory = :ample) {
   claim terminates
 
   // An answer is written at once, after those before it, with its own request and matches.
-  claim Boxes.step.calls.size == 1
-  claim after Boxes.step(_, _) returned some(_) { protocol.suggest_line called }
+  claim Boxes.step.calls.size == 1 and Boxes.step(input: input) called
+  claim after Boxes.step(_, _, _) returned some(_) { protocol.suggest_line called }
   claim before protocol.suggest_line(request, suggestions) {
     last Boxes.step returned some(answer)
       and request == answer.request
@@ -103,7 +103,7 @@ pub fn Session.step(edit self, memory: Memory = :ample) {
     @output == old @output
   }
 
-  answer = @boxes.step(memory) else return
+  answer = @boxes.step(memory, input) else return
   suggestions = answer.matches.map(found => @catalog.suggestion(answer.typed, found))
   @output.add(protocol.suggest_line(answer.request, suggestions))
 }

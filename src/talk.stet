@@ -4,7 +4,7 @@ import net
 import runtime
 import tasks
 import server/listener { Connection, EndReason }
-import ./boxes { Memory, max_boxes, usual_room }
+import ./boxes { Input, Memory, max_boxes, usual_room }
 import ./catalog { Catalog }
 import ./session { NotACommand, Session }
 
@@ -37,49 +37,59 @@ pub fn handle_connection(edit connection: Connection, catalog: Catalog) fails En
   connection.mark_idle()
   connection.fill_buffer()
 
-  var session = Session.new(catalog)
-  is_understood = serve_requests(edit connection, edit session)
+  var session = Session.new(catalog), input = Input.open
+  is_understood = serve_requests(edit connection, edit session, edit input)
 
-  // No more requests will be read, but those that were are still owed their answers.
-  while not session.is_idle() { search_and_reply(edit connection, edit session) }
+  // No more requests will be read, but those that were are still owed their answers. If the front
+  // end has gone, the first of those brings back a reset, and sending the next one fails.
+  while not session.is_idle() {
+    search_and_reply(edit connection, edit session, input)
+
+    // The end of the input may be behind whatever followed a bad command.
+    if input is :open and not listener.is_draining() {
+      connection.skip(connection.buffered_size())
+      input = read_more(edit connection, 0s)
+    }
+  }
+
   if not is_understood { connection.send("error bad_command\n") }
 }
 
 // Returns true at the end of the input or at a shutdown. Returns false after a line that isn't a
 // command, since the client may be speaking some other protocol.
-fn serve_requests(edit connection: Connection, edit session: Session) -> Bool fails EndReason {
-  var is_open = true
+fn serve_requests(edit connection: Connection, edit session: Session, edit input: Input) -> Bool
+    fails EndReason {
   loop {
     // Sending reads input too, so look at the buffer however the last wait ended.
     used = session.receive(connection.buffered()) catch NotACommand(_) { return false }
     connection.skip(used)
-    if not is_open or listener.is_draining() { return true }
+    if input is :ended or listener.is_draining() { return true }
 
     if session.is_idle() {
       connection.mark_idle()
-      is_open = read_more(edit connection, forever)
+      input = read_more(edit connection, forever)
     } else {
-      search_and_reply(edit connection, edit session)
-      is_open = read_more(edit connection, 0s)
+      search_and_reply(edit connection, edit session, input)
+      input = read_more(edit connection, 0s)
     }
   }
 }
 
-// Returns false if the front end has closed its side.
-fn read_more(edit connection: Connection, patience: Duration) -> Bool fails EndReason {
+fn read_more(edit connection: Connection, patience: Duration) -> Input fails EndReason {
   _ = connection.wait_for_more_input_or(never_woken, patience, () => false) catch :closed {
-    return false
+    return :ended
   }
 
-  true
+  :open
 }
 
-fn search_and_reply(edit connection: Connection, edit session: Session) fails EndReason {
+fn search_and_reply(edit connection: Connection, edit session: Session, input: Input)
+    fails EndReason {
   deadline = Clock.monotonic() + spell_time
   memory = memory_left()
   for _ in 0..spell_steps {
     if not session.has_work() { break }
-    session.step(memory)
+    session.step(memory, input)
     if Clock.monotonic() >= deadline { break }
   }
 
@@ -87,7 +97,7 @@ fn search_and_reply(edit connection: Connection, edit session: Session) fails En
   while memory is :exhausted
       and session.is_mid_turn()
       and Clock.monotonic() < deadline + max_overtime {
-    session.step(memory)
+    session.step(memory, input)
   }
 
   output = session.take_output()
