@@ -197,6 +197,30 @@ test "with --any-word, a phrase that has exactly the typed words is above correc
   )
 }
 
+// These cases have the same answers with --any-word and without.
+fn check_both_ways(phrases: Str, cases: [(Str, Str)]) {
+  options: List<Str> = each([], ["--any-word"])
+  check_cities(options, cases, phrases)
+}
+
+test "phrases that differ in a variant kanji stay two, and either form finds both" {
+  check_both_ways("5 大\u{fa10}\n3 大\u{585a}\n6 大阪", [
+    ("大", "大阪 0 [[0,1]]; 大\u{fa10} 0 [[0,1]]; 大\u{585a} 0 [[0,1]]"),
+    ("大\u{fa10}", "大\u{fa10} 0 [[0,2]]; 大\u{585a} 0 [[0,2]]"),
+    ("大\u{585a}", "大\u{fa10} 0 [[0,2]]; 大\u{585a} 0 [[0,2]]"),
+  ])
+}
+
+test "a phrase has its line's characters, and marks cover those that its marked letters come from" {
+  check_both_ways("5 Zu\u{308}rich\n2 Z\u{fc}rich\n6 Zug\n3 \u{95b}\u{930}\u{93e}", [
+    ("", "Zu\u{308}rich 0 []; Zug 0 []; \u{95b}\u{930}\u{93e} 0 []"),
+    ("z\u{fc}", "Zu\u{308}rich 0 [[0,3]]; Zug 0 [[0,2]]"),
+    ("zuirch", "Zu\u{308}rich 1 [[0,7]]"),
+    ("\u{91c}", "\u{95b}\u{930}\u{93e} 0 [[0,1]]"),
+    ("\u{95b}", "\u{95b}\u{930}\u{93e} 0 [[0,1]]"),
+  ])
+}
+
 test "of a burst of keystrokes, just each box's last is searched for" {
   with_server(() => {
     burst = [
