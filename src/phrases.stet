@@ -24,7 +24,15 @@ BadLine is Shown {
 
 const separators = ascii_set(" \t")
 
+// A line's bytes after its count, without the spaces around them.
+spec fn phrase_on(line: [u8]) -> [u8] {
+  text = line.trim()
+  text[(text.find_in(separators) else text.size)..].trim()
+}
+
 fn parse_line(line: [u8]) -> Entry {
+  claim if succeeds { result.spelling.bytes == phrase_on(line) }
+
   text = (line.utf8() else fail Problem.not_utf8).trim()
   gap = text.find_in(separators) else text.size
   count = text[..gap].to_int() else fail Problem.no_count
@@ -42,6 +50,10 @@ fn entry_on(line: [u8]) -> Entry? {
 
 // What each line that isn't blank says, in order.
 spec fn entries_on(lines: [[u8]]) -> [Entry] {
+  claim every entry in result {
+    any line in lines { entry.spelling.bytes == phrase_on(line) }
+  }
+
   last = lines.last() else return []
   before = entries_on(lines[..lines.size - 1])
   if last.trim().is_empty() { return before }
@@ -53,6 +65,13 @@ pub fn parse(file: [u8]) -> List<Text> {
   spec lines = (file.strip_prefix("\u{feff}") else file).parts('\n')
   claim if succeeds {
     any keys: List<List<Char>> { is_ranking(entries_on(lines), result, keys) }
+  }
+
+  // Each phrase is spelled just as on one of the lines, byte for byte.
+  claim if succeeds {
+    every phrase in result {
+      any line in lines { phrase.bytes == phrase_on(line) }
+    }
   }
 
   // No line is passed over unless it's blank.
