@@ -24,7 +24,8 @@
 6. My last keystroke is always answered, if the front end is still listening, even after it has
    stopped sending.
 7. Only letters that I typed are marked, in the part that matched, and no more often than I typed
-   them. A letter whose accent was corrected counts as typed.
+   them. A letter whose accent was corrected counts as typed. A character that gives several letters
+   is marked if any of them is.
 8. With `--any-word`, a phrase that has all the words that I typed, in any order, is never below a
    corrected one, or left out to make room for one.
 9. `--any-word` never moves or removes a phrase that starts with exactly what I typed, and no phrase
@@ -32,6 +33,7 @@
 10. Leaving out an accent, or typing a wrong one, never costs me a mistake.
 11. A phrase that only needs its accents corrected is never below one that has a real mistake, or
     left out to make room for one.
+12. A suggestion is spelled just as on a line of my list, character for character.
 
 ## Other rules
 - How many accents were corrected makes no difference to a phrase's place. Once it has a real
@@ -41,6 +43,8 @@
   "한국".
 - Lines whose phrases differ only in case, or in how an accent is encoded, are one phrase. Their
   counts are added, and it's spelled as on the line with the highest count.
+- A mark can skip a combining mark that's a letter of its own. In a, U+0331, U+0301, "á" marks the
+  first and the third.
 - Phrases that are equally popular keep the order of the file.
 - A phrase has at most 256 letters. A bad line stops the server from starting, with exit code 1 and
   the line's number. Blank lines, and spaces around a phrase, are ignored.

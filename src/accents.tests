@@ -1,9 +1,7 @@
 import ./letters
 import ./words { is_word_letter }
 
-fn plain_text(text: Str) -> Text {
-  plain(letters.folded(letters.composed(text))).map(letter => "{letter}").join("")
-}
+fn plain_text(text: Str) -> Text { plain(letters.of(text)).map(letter => "{letter}").join("") }
 
 test plain_text {
   ""                  => ""

@@ -10,9 +10,9 @@ import ./scattering
 
 pub type Catalog { pub readonly phrases: List<Text>, pub readonly index: Index }
   // A rank means the same phrase in both.
-  claim @index.scope().keys == @phrases.map(phrase => letters.folded(phrase))
+  claim @index.scope().keys == @phrases.map(phrase => letters.of(phrase))
 
-// Whether the runs are in order, have gaps between them, and cover just the marked letters.
+// Whether the runs are in order, have gaps between them, and cover just the marked places.
 spec fn are_runs_of(runs: [(Size, Size)], marked: [Size]) -> Bool {
   (every run in runs { run.0 < run.1 })
     and (every i in 1..runs.size { runs[i - 1].1 < runs[i].0 })
@@ -40,7 +40,7 @@ pub spec fn Catalog.shows(self, suggestion: Suggestion, typed: [Char], found: Ma
         marked,
         seen(typed, found.accents),
         seen(@index.scope().keys[found.rank], found.accents),
-      ) and are_runs_of(suggestion.marks, marked)
+      ) and are_runs_of(suggestion.marks, letters.sources(suggestion.phrase, marked))
     }
 }
 
@@ -48,11 +48,11 @@ pub spec fn Catalog.shows(self, suggestion: Suggestion, typed: [Char], found: Ma
 pub fn Catalog.new(take phrases: List<Text>, any_word: Bool = false) -> Catalog {
   claim result.phrases == old phrases and result.index.scope().any_word == any_word
 
-  index = Index.new(phrases.map(phrase => letters.folded(phrase)), any_word)
+  index = Index.new(phrases.map(phrase => letters.of(phrase)), any_word)
   Catalog { phrases, index }
 }
 
-// Spells out a match for `typed`, and marks its letters.
+// Spells out a match for `typed`, and marks the characters that its typed letters come from.
 pub fn Catalog.suggestion(self, typed: [Char], found: Match) -> Suggestion {
   proved require is_match(@index.scope(), typed, found)
   claim @shows(result, typed, found)
@@ -60,7 +60,7 @@ pub fn Catalog.suggestion(self, typed: [Char], found: Match) -> Suggestion {
 
   phrase = @phrases[found.rank]
   text = accents.compared(typed, found.accents)
-  key = accents.compared(letters.folded(phrase), found.accents)
+  key = accents.compared(letters.of(phrase), found.accents)
   positions = match found.way {
     :start => marks.positions(text, key, found.mistakes)
     :inside => marks.inside_positions(text, key, found.mistakes)
@@ -68,7 +68,8 @@ pub fn Catalog.suggestion(self, typed: [Char], found: Match) -> Suggestion {
   }
 
   marked = positions else panic("the search found that this phrase matches in that way")
-  runs = marks.runs(marked).map(run => (run.start, run.end))
-  prove are_runs_of(runs, marked)
+  characters = letters.sources(phrase, marked)
+  runs = marks.runs(characters).map(run => (run.start, run.end))
+  prove are_runs_of(runs, characters)
   Suggestion { phrase, mistakes: found.mistakes, marks: runs }
 }

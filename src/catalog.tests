@@ -4,9 +4,13 @@ import ./search { Search }
 // What a user is shown, from the lines of a list and a text.
 fn suggest(lines: Str, text: Str, any_word: Bool) -> List<Suggestion> {
   catalog = Catalog.new(phrases.parse(lines) catch _ { panic("a good list was refused") }, any_word)
-  var search = Search.new(catalog.index, letters.folded(letters.composed(text)))
+  var search = Search.new(catalog.index, letters.of(text))
   while not search.is_done() { search.step() }
   search.matches().map(found => catalog.suggestion(search.typed(), found))
+}
+
+test "a mark skips a character that's between two of its letter's, but isn't one of them" {
+  expect suggest("1 a\u{331}\u{301}b", "á", false).map(one => one.marks) == [[(0, 1), (2, 3)]]
 }
 
 // Typing any of a row's forms finds them all. In a list they're one phrase, unless they're kanji.

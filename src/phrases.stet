@@ -38,10 +38,10 @@ fn parse_line(line: [u8]) -> Entry {
   count = text[..gap].to_int() else fail Problem.no_count
   if count < 0 { fail Problem.no_count }
 
-  spelling = letters.composed(text[gap..].trim())
-  if spelling.is_empty() { fail Problem.no_phrase }
-  if spelling.char_count() > max_letters { fail Problem.too_long }
-  Entry.new(spelling, count)
+  entry = Entry.new(text[gap..].trim(), count)
+  if entry.key.is_empty() { fail Problem.no_phrase }
+  if entry.key.size > max_letters { fail Problem.too_long }
+  entry
 }
 
 fn entry_on(line: [u8]) -> Entry? {

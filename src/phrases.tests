@@ -9,7 +9,7 @@ test "tabs, padding, blank lines, CR LF and a byte order mark are accepted" {
 
 test "lines that differ only in case are one phrase, spelled as the most popular of them" {
   expect parse("3 paris\n6 rome\n4 Paris\n1 PARIS") == ["Paris", "rome"]
-  expect parse("1 cafe\u{301}\n1 café\n1 cafe") == ["café", "cafe"]
+  expect parse("1 cafe\u{301}\n1 café\n1 cafe") == ["cafe\u{301}", "cafe"]
 }
 
 test "a bad line is reported by its number" {
@@ -26,6 +26,15 @@ test "a bad line is reported by its number" {
 
 expect parse(['1', ' ', 0xff]) fails BadLine { number: 1, problem: :not_utf8 }
 expect parse("7 {"é".repeat(256)}").size == 1
+
+test "the limit counts letters, and not the characters that spell them" {
+  longest = "e\u{323}\u{302}".repeat(256)
+  expect parse("7 {longest}") == [longest]
+  expect parse("7 {each("\u{95b}".repeat(129), "\u{fa10}".repeat(257))}") fails BadLine {
+    number: 1,
+    problem: :too_long,
+  }
+}
 
 type Word = fig | pear | plum | lime
 type Case = lower | upper | mixed

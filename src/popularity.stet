@@ -9,12 +9,12 @@ pub type Entry {
   pub readonly count: Count,
   pub readonly key: List<Char>,
 }
-  claim @key == letters.folded(@spelling)
+  claim @key == letters.identity(@spelling)
 
 pub fn Entry.new(take spelling: Text, count: Count) -> Entry {
   claim result.spelling == old spelling and result.count == count
 
-  key = letters.folded(spelling)
+  key = letters.identity(spelling)
   Entry { spelling, count, key }
 }
 

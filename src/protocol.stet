@@ -18,7 +18,7 @@ pub type Refusal = bad_text | too_long | stale | too_many_boxes
 pub type Typed = letters(List<Char>) | unreadable(Refusal)
 pub type Command = ask(Request, Typed) | close(BoxName)
 
-// Each mark is the start and the end of a run of the phrase's letters.
+// Each mark is the start and the end of a run of the phrase's code points.
 pub data Suggestion is Json { phrase: Text, mistakes: Int, marks: List<(Size, Size)> }
 
 // The line may be unfinished. A CR at its end doesn't count, since that can be part of its ending.
@@ -50,7 +50,7 @@ fn parse_words(line: [u8]) -> Command? {
 
 fn parse_typed(quoted: [u8]) -> Typed {
   text = json.decode<Text>(quoted) catch _ { return :unreadable(:bad_text) }
-  typed = letters.folded(letters.composed(text))
+  typed = letters.of(text)
   if typed.size > max_letters { :unreadable(:too_long) } else { :letters(typed) }
 }
 
