@@ -221,6 +221,29 @@ test "a phrase has its line's characters, and marks cover those that its marked 
   ])
 }
 
+test "a letter that only composes as a small one is the same letter as a capital" {
+  both = "H\u{331}olon 0 [[0,4]]; Holland 0 [[0,3]]"
+  check_both_ways("5 H\u{331}olon\n1 Holland", [
+    ("H\u{331}ol", both),
+    ("h\u{331}ol", both),
+    ("\u{1e96}ol", both),
+    ("ho", "Holland 0 [[0,2]]; H\u{331}olon 0 [[0,3]]"),
+  ])
+}
+
+test "lines that differ only in the case of such a letter are one phrase" {
+  check_both_ways("5 H\u{331}olon\n4 h\u{331}olon\n6 Haifa", [
+    ("", "H\u{331}olon 0 []; Haifa 0 []"),
+  ])
+}
+
+test "case costs no mistake in Greek, or in a letter that only composes as a capital" {
+  check_both_ways("5 Μα\u{390}ου\n4 \u{130}stanbul", [
+    ("ΜΑ\u{3aa}\u{301}ΟΥ", "Μα\u{390}ου 0 [[0,5]]"),
+    ("i\u{307}s", "\u{130}stanbul 0 [[0,2]]"),
+  ])
+}
+
 test "of a burst of keystrokes, just each box's last is searched for" {
   with_server(() => {
     burst = [
