@@ -21,6 +21,11 @@ table Sign | forms: Str                                   | is_kanji: Bool {
   loose    | "á\u{331} a\u{331}\u{301} A\u{301}\u{331}"   | false
   doubled  | "ö\u{301} o\u{344} O\u{308}\u{301}"          | false
   greek    | "ᾴ α\u{345}\u{301} \u{1f71}\u{345} ᾳ\u{301}" | false
+  lined    | "ẖ h\u{331} H\u{331}"                        | false
+  crowded  | "ẖ\u{307} Ḣ\u{331} ḣ\u{331} H\u{331}\u{307}" | false
+  dotted   | "İ I\u{307} i\u{307}"                        | false
+  iota     | "ΐ \u{1fd3} Ϊ\u{301} Ι\u{344} \u{1fbe}\u{308}\u{301}" | false
+  omega    | "ῷ ῼ\u{342} Ω\u{342}\u{345} \u{2126}\u{345}\u{342}" | false
   nukta    | "\u{95b} \u{91c}\u{93c}"                     | false
   hangul   | "한 하\u{11ab} \u{1112}\u{1161}\u{11ab}"     | false
   mound    | "\u{585a} \u{fa10} \u{fa7c}"                 | true
@@ -35,7 +40,7 @@ fn Sign.form(self, number: u8) -> Str {
   forms[Int(number) % forms.size]
 }
 
-test "however a phrase is encoded, it's shown as listed, and what was typed of it is marked" (
+test "however a phrase is encoded, in either case, it's shown as listed, and what was typed of it is marked" (
   head: Choice,
   rest: List<Choice>,
   left_out: u8,

@@ -1,0 +1,56 @@
+// The combining marks that any letter with a case composes with, and one that none does.
+fn composing_marks() -> List<Text> {
+  var found = Set<Text>()
+  found.add("\u{35c}")
+  for code in 0..=0x10ffff {
+    letter = Char.of(u32(code)) else continue
+    pieces = unicode.nfd("{letter}").char_list()
+    if unicode.is_upper(pieces[0]) or unicode.is_lower(pieces[0]) {
+      for mark in pieces[1..] { found.add("{mark}") }
+    }
+  }
+
+  found.keys()
+}
+
+// Each letter beside the same one in another case. U+0345 is paired with iota, but it's a mark.
+fn case_pairs() -> List<(Text, Text)> {
+  codes = unicode.case_pairs()
+  var pairs = List<(Text, Text)>()
+  for i in 0..codes.size by 2 {
+    one = Char.of(u32(codes[i])) else panic("not a character")
+    other = Char.of(u32(codes[i + 1])) else panic("not a character")
+    if one < other and one != '\u{345}' { pairs.push(("{one}", "{other}")) }
+  }
+
+  pairs + [("\u{130}", "i\u{307}")]
+}
+
+fn is_composed(text: Str) -> Bool { unicode.nfc(text).char_count() == 1 }
+
+// The two have to give the same letters, and just one if either composes into one.
+fn check_cases(one: Str, other: Str) {
+  expect of(one) == of(other) and identity(one) == identity(other)
+  expect of(one) == of(unicode.nfd(one)) and of(other) == of(unicode.nfc(other))
+  expect (of(one).size == 1) == (is_composed(one) or is_composed(other))
+}
+
+test "in all of Unicode, a capital and its small letter are the same, with any one or two marks" {
+  set_time_limit(120s)
+  marks = composing_marks()
+  for (one, other) in case_pairs() {
+    check_cases(one, other)
+    for mark in marks { check_cases(one + mark, other + mark) }
+
+    // What's left to try is the order of the marks, which only matters if one of them composes.
+    if not marks.any(mark => is_composed(one + mark) or is_composed(other + mark)) { continue }
+    for first in marks {
+      for second in marks { check_cases(one + first + second, other + first + second) }
+    }
+  }
+}
+
+test "a letter is never taken for two, or for one with no case in common" {
+  (one, other) = each(("ß", "SS"), ("ᾳ", "ΑΙ"), ("ᾷ", "ᾶι"), ("ı", "i"), ("İ", "I"), ("ﬁ", "FI"))
+  expect of(one) != of(other)
+}
