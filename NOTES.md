@@ -34,11 +34,15 @@
 11. A phrase that only needs its accents corrected is never below one that has a real mistake, or
     left out to make room for one.
 12. A suggestion is spelled just as on a line of my list, character for character.
+13. Typing a letter as a capital or a small one, with the same marks, never changes what I'm shown.
 
 ## Other rules
 - How many accents were corrected makes no difference to a phrase's place. Once it has a real
   mistake, nor does whether any were.
 - Case is ignored before accents are, so "ẛ", which is "ṡ" but for case, counts as an accented s.
+- "I" is the capital of "i", and not of the Turkish "ı", which is an accented i. So is "İ".
+- If a letter has two marks and composes with either one, the first in Unicode's order takes it, in
+  whichever case. So "Ḣ" with U+0331 is "ẖ" and a loose U+0307.
 - Each composed character is compared with one other, so the half-typed Korean "하" doesn't find
   "한국".
 - Lines whose phrases differ only in case, or in how an accent is encoded, are one phrase. Their

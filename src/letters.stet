@@ -6,7 +6,27 @@ pub const max_letters = 256
 
 // Composes accents, so that "é" is one letter however it was entered, and ignores case. A letter
 // can come from several characters, and a character can give several letters.
-pub fn of(text: Str) -> List<Char> { folded(unicode.nfc(text)) }
+pub fn of(text: Str) -> List<Char> {
+  composed = unicode.nfc(text)
+  if not composed.chars.any(composes_with_case) { return folded(composed) }
+
+  // A mark that's left over may compose with its letter's other case.
+  var recased = ""
+  for c in unicode.nfd(composed).chars { recased.push_char(composing_case(c)) }
+  folded(unicode.nfc(recased))
+}
+
+// Every mark that composes with a capital or a small letter is one of these.
+fn composes_with_case(c: Char) -> Bool { c is '\u{300}'..='\u{36f}' }
+
+// The case of `c` that composes with all the marks that either case does.
+fn composing_case(c: Char) -> Char {
+  match c {
+    'i' | 'I' => 'I'  // İ has no small form.
+    '\u{345}' => c    // Folding would turn this mark into an iota.
+    else => unicode.fold_char(c)
+  }
+}
 
 fn folded(text: Str) -> List<Char> { text.char_list().map(c => unicode.fold_char(c)) }
 

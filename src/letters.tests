@@ -28,11 +28,14 @@ fn case_pairs() -> List<(Text, Text)> {
 
 fn is_composed(text: Str) -> Bool { unicode.nfc(text).char_count() == 1 }
 
-// The two have to give the same letters, and just one if either composes into one.
+// The two have to give the same letters, and just one if they compose in any case.
 fn check_cases(one: Str, other: Str) {
   expect of(one) == of(other) and identity(one) == identity(other)
   expect of(one) == of(unicode.nfd(one)) and of(other) == of(unicode.nfc(other))
-  expect (of(one).size == 1) == (is_composed(one) or is_composed(other))
+
+  // Both may be capitals, as omega and the ohm sign are.
+  small = unicode.lower_simple(unicode.nfd(one))
+  expect (of(one).size == 1) == (is_composed(one) or is_composed(other) or is_composed(small))
 }
 
 test "in all of Unicode, a capital and its small letter are the same, with any one or two marks" {
@@ -47,6 +50,14 @@ test "in all of Unicode, a capital and its small letter are the same, with any o
     for first in marks {
       for second in marks { check_cases(one + first + second, other + first + second) }
     }
+  }
+}
+
+test "in all of Unicode, a loose mark doesn't change the letters elsewhere in a text" {
+  set_time_limit(120s)
+  for code in 0..=0x10ffff {
+    letter = Char.of(u32(code)) else continue
+    expect of("{letter} \u{301}") == of("{letter}") + [' ', '\u{301}']
   }
 }
 
