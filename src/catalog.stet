@@ -40,7 +40,11 @@ pub spec fn Catalog.shows(self, suggestion: Suggestion, typed: [Char], found: Ma
         marked,
         seen(typed, found.accents),
         seen(@index.scope().keys[found.rank], found.accents),
-      ) and are_runs_of(suggestion.marks, letters.sources(suggestion.phrase, marked))
+      )
+        and are_runs_of(
+          suggestion.marks,
+          letters.sources(suggestion.phrase, @index.scope().keys[found.rank], marked),
+        )
     }
 }
 
@@ -60,7 +64,8 @@ pub fn Catalog.suggestion(self, typed: [Char], found: Match) -> Suggestion {
 
   phrase = @phrases[found.rank]
   text = accents.compared(typed, found.accents)
-  key = accents.compared(letters.of(phrase), found.accents)
+  own_letters = letters.of(phrase)
+  key = accents.compared(own_letters, found.accents)
   positions = match found.way {
     :start => marks.positions(text, key, found.mistakes)
     :inside => marks.inside_positions(text, key, found.mistakes)
@@ -68,7 +73,7 @@ pub fn Catalog.suggestion(self, typed: [Char], found: Match) -> Suggestion {
   }
 
   marked = positions else panic("the search found that this phrase matches in that way")
-  characters = letters.sources(phrase, marked)
+  characters = letters.sources(phrase, own_letters, marked)
   runs = marks.runs(characters).map(run => (run.start, run.end))
   prove are_runs_of(runs, characters)
   Suggestion { phrase, mistakes: found.mistakes, marks: runs }

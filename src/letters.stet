@@ -51,47 +51,40 @@ pub fn identity(text: Str) -> List<Char> {
   letters + of(between)
 }
 
-// A base or a combining mark, and how many of the same there are up to it. Composing moves parts
-// around, but never past one of the same, so this names the same part in a text and in its letters.
-data Part { base_or_mark: Char, number: Int }
-
-// Takes each of the characters apart.
-fn parts(characters: [Char]) -> List<List<Part>> {
-  var seen = List<Char>(), all = List<List<Part>>()
-  for c in characters {
-    var own = List<Part>()
-    for base_or_mark in folded(unicode.nfd("{c}")) {
-      seen.push(base_or_mark)
-      own.push(Part { base_or_mark, number: seen.count(other => other == base_or_mark) })
-    }
-
-    all.push(own)
+// Takes the characters apart into bases and marks, sorts those, and returns whose each one is.
+fn owners_of_parts(characters: [Char]) -> List<Size> {
+  var parts = List<(Char, Size)>()
+  for at, c in characters {
+    for part in unicode.nfd("{c}").chars { parts.push((unicode.fold_char(part), at)) }
   }
 
-  all
+  parts.sort_by_int(((part, _)) => Int(part))
+  parts.map(((_, owner)) => owner)
 }
 
 spec fn are_rising(places: [Size]) -> Bool {
   every i in 1..places.size { places[i - 1] < places[i] }
 }
 
-// Returns the places of the text's characters that its letters at `places` come from.
-pub fn sources(text: Str, places: [Size]) -> List<Size> {
-  claim if of(text) == folded(text) { result == places }
+// Returns the places of the text's characters that its letters at `places` come from. `letters`
+// is `of(text)`, which the caller has already.
+pub fn sources(text: Str, letters: [Char], places: [Size]) -> List<Size> {
+  claim if letters == folded(text) { result == places }
   claim if are_rising(places) { are_rising(result) }
 
-  (letters, characters) = (of(text), folded(text))
+  characters = folded(text)
   if letters == characters { return copy places }
 
-  var wanted = Set<Part>(), found = List<Size>()
-  for at, own in parts(letters) {
-    if places.has(at) { wanted.extend(own) }
+  // The text and its letters have the same parts. Composing moves some, but never past one of the
+  // same, so they line up once they're sorted.
+  is_wanted = owners_of_parts(letters).map(letter => places.has(letter))
+  var found = List<Size>()
+  for i, at in owners_of_parts(characters) {
+    if is_wanted.get(i) == true { found.push(at) }
   }
 
-  for at, own in parts(characters) {
-    if own.any(part => wanted.has(part)) { found.push(at) }
-  }
-
+  found.sort()
+  found.dedup()
   found
 }
 

@@ -61,6 +61,17 @@ test "in all of Unicode, a loose mark doesn't change the letters elsewhere in a 
   }
 }
 
+test "in all of Unicode, each of a character's letters comes from it, and from no other" {
+  set_time_limit(120s)
+  for code in 0..=0x10ffff {
+    letter = Char.of(u32(code)) else continue
+    text = "e\u{301} {letter} e"
+    letters = of(text)
+    for at in 2..letters.size - 2 { expect sources(text, letters, [at]) == [3] }
+    expect sources(text, letters, [0, letters.size - 1]) == [0, 1, 5]
+  }
+}
+
 test "a letter is never taken for two, or for one with no case in common" {
   (one, other) = each(("ß", "SS"), ("ᾳ", "ΑΙ"), ("ᾷ", "ᾶι"), ("ı", "i"), ("İ", "I"), ("ﬁ", "FI"))
   expect of(one) != of(other)
