@@ -244,6 +244,19 @@ test "case costs no mistake in Greek, or in a letter that only composes as a cap
   ])
 }
 
+test "with --any-word, one emoji doesn't find another, or hide the word after it" {
+  (heart, sun, party) = ("\u{2764}\u{fe0f}", "\u{2600}\u{fe0f}", "\u{1f389}")
+  check_cities(
+    ["--any-word"],
+    [
+      (sun, "{sun} Beach 0 [[0,2]]"),
+      ("lo", "{party}lots 0 [[1,3]]; {heart}love 0 [[2,4]]"),
+      ("ny i", "I {heart} NY 0 [[0,1],[5,7]]"),
+    ],
+    "5 I {heart} NY\n4 {party}lots\n3 {heart}love\n2 {sun} Beach",
+  )
+}
+
 test "of a burst of keystrokes, just each box's last is searched for" {
   with_server(() => {
     burst = [
