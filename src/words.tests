@@ -23,3 +23,32 @@ test "ignoring case never turns a letter of a word into a separator, or back" {
 
 expect split(" new  york-".char_list()) == ["new".char_list(), "york".char_list()]
 expect split("-".char_list()).is_empty() and split([]).is_empty()
+
+// What Unicode lets follow an emoji as part of it: a style, a keycap, a skin tone, a joined emoji,
+// or the tags of a flag.
+const emoji_endings: List<Text> = [
+  "\u{fe0e}",
+  "\u{fe0f}",
+  "\u{20e3}",
+  "\u{fe0f}\u{20e3}",
+  "\u{1f3fd}",
+  "\u{fe0f}\u{200d}\u{2640}\u{fe0f}",
+  "\u{e0067}\u{e0062}\u{e007f}",
+]
+
+test "whatever an emoji ends in, that isn't a word, and the next word begins after it" {
+  ranges = unicode.property_ranges("Emoji") else panic("Unicode has no emoji")
+  for range in ranges.chunks(2) {
+    for code in range[0]..=range[1] {
+      emoji = Char.of(u32(code)) else panic("not a character")
+
+      // The digits and a few letters are emoji too, and stay words.
+      is_word = emoji.is_digit() or unicode.is_letter(emoji)
+      for ending in emoji_endings {
+        text = "{emoji}{ending}go".char_list()
+        expected: List<Size> = if is_word { [0, text.size - 2] } else { [text.size - 2] }
+        expect starts(text) == expected
+      }
+    }
+  }
+}
