@@ -257,6 +257,18 @@ test "with --any-word, one emoji doesn't find another, or hide the word after it
   )
 }
 
+test "an emoji's ending still counts as a letter in a start or an inside match" {
+  phrase = "I do \u{2764}\u{fe0f} NY"
+  check_cities(
+    ["--any-word"],
+    [
+      ("do \u{2764}\u{fe0f}", "{phrase} 0 [[2,7]]"),
+      ("i do \u{2764} nx", "{phrase} 2 [[0,6],[7,9]]"),
+    ],
+    "1 {phrase}",
+  )
+}
+
 test "of a burst of keystrokes, just each box's last is searched for" {
   with_server(() => {
     burst = [

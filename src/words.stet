@@ -1,7 +1,12 @@
-// What a word is: a longest run of letters, combining marks and numbers.
+// What a word is: a longest run of letters, combining marks and numbers, apart from emoji endings.
 import unicode
 
-pub fn is_word_letter(c: Char) -> Bool { unicode.category(c).label.get(0) is some('L' | 'M' | 'N') }
+// Unicode calls these combining marks, but they belong to the emoji before them.
+fn is_emoji_ending(c: Char) -> Bool { c is '\u{fe0e}' | '\u{fe0f}' | '\u{20e3}' }
+
+pub fn is_word_letter(c: Char) -> Bool {
+  unicode.category(c).label.get(0) is some('L' | 'M' | 'N') and not is_emoji_ending(c)
+}
 
 pub spec fn is_word_start(key: [Char], at: Int) -> Bool {
   0 <= at < key.size and is_word_letter(key[at]) and (at == 0 or not is_word_letter(key[at - 1]))
