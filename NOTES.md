@@ -1,13 +1,7 @@
 # Notes
 
 ## Open questions about the spec
-- Is a phrase whose accents were corrected "a corrected one"? SPEC.md and rules 1 and 8 put an exact
-  match above any corrected one, and the ticket on accents doesn't lift that. So it's taken to be.
-  "peru" gives Peru and then Perú, and "perú" the reverse, whichever is more popular, though both
-  have 0 mistakes. Five exact matches leave no room for one with other accents. With `--any-word`,
-  an exact inside or scattered match is above a start match whose accents were corrected.
-- Should ǿ count as an accented o? It decomposes into ø and an accent, and ø isn't from a to z. So
-  by the ticket's words it doesn't, and it's a letter of its own.
+None.
 
 ## Rules that must always hold
 1. A phrase that starts with exactly what I typed is never below a corrected one, or left out to
@@ -37,6 +31,8 @@
 13. Typing a letter as a capital or a small one, with the same marks, never changes what I'm shown.
 
 ## Other rules
+- With `--any-word`, an exact inside or scattered match is above a start match whose accents were
+  corrected.
 - How many accents were corrected makes no difference to a phrase's place. Once it has a real
   mistake, nor does whether any were.
 - Case is ignored before accents are, so "ẛ", which is "ṡ" but for case, counts as an accented s.
