@@ -53,6 +53,8 @@ pub fn identity(text: Str) -> List<Char> {
 
 // Takes the characters apart into bases and marks, sorts those, and returns whose each one is.
 fn owners_of_parts(characters: [Char]) -> List<Size> {
+  claim every owner in result { owner < characters.size }
+
   var parts = List<(Char, Size)>()
   for at, c in characters {
     for part in unicode.nfd("{c}").chars { parts.push((unicode.fold_char(part), at)) }
@@ -71,6 +73,7 @@ spec fn are_rising(places: [Size]) -> Bool {
 pub fn sources(text: Str, letters: [Char], places: [Size]) -> List<Size> {
   claim if letters == folded(text) { result == places }
   claim if are_rising(places) { are_rising(result) }
+  claim every at in result { places.has(at) or at < folded(text).size }
 
   characters = folded(text)
   if letters == characters { return copy places }
