@@ -118,7 +118,6 @@ proof fn plain_is_inside(text: [Char], key: [Char], mistakes: Int) {
       is_inside_at(plain_of(text), plain_of(key), at, mistakes)
     }
   } by {
-    prove plain_of(key[at..]) == plain_of(key)[at..]
     plain_is_within(text, key[at..], mistakes)
   }
 }

@@ -104,6 +104,7 @@ fn add_word(edit lists: List<List<Rank>>, rank: Rank, key: [Char], start: Size) 
 
   var hash: u64 = 0
   for at in start..key.size {
+    // The rank is listed under each beginning of the word so far.
     invariant hash == hash_of(key[start..at]) and lists_word(lists, rank, key, start, at)
 
     if not is_word_letter(key[at]) { return }
