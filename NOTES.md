@@ -1,7 +1,9 @@
 # Notes
 
 ## Open questions about the spec
-None.
+- Does rule 13 cover the Turkish "ı"? Its capital is "I", but that's also the capital of "i", and "ı"
+  is an accented i. So it's taken not to: "I" is "i", and "ı" matches the same phrases with the same
+  mistakes, but puts those that have "ı" first. "İ" and "i" differ likewise.
 
 ## Rules that must always hold
 1. A phrase that starts with exactly what I typed is never below a corrected one, or left out to
@@ -36,7 +38,6 @@ None.
 - How many accents were corrected makes no difference to a phrase's place. Once it has a real
   mistake, nor does whether any were.
 - Case is ignored before accents are, so "ẛ", which is "ṡ" but for case, counts as an accented s.
-- "I" is the capital of "i", and not of the Turkish "ı", which is an accented i. So is "İ".
 - If a letter has two marks and composes with either one, the first in Unicode's order takes it, in
   whichever case. So "Ḣ" with U+0331 is "ẖ" and a loose U+0307.
 - Each composed character is compared with one other, so the half-typed Korean "하" doesn't find
@@ -73,4 +74,5 @@ None.
   never sent anything may get `error full`, to make room for a new one. One that has sent a line
   keeps its place while it's idle.
 - If the front end sends a bad command, the requests before that are still answered, and whatever
-  follows it is ignored. Those that were read before a shutdown are answered for about three seconds.
+  follows it is ignored. Those that were read before a shutdown are answered for about three
+  seconds.
