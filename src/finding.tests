@@ -255,3 +255,35 @@ test "an emoji's ending still counts as a letter in a start or an inside match" 
     ],
   )
 }
+
+test "I is the capital of i, and the dotless and dotted forms are accented ones" {
+  ordinary = "Iğdır 0 [[0,1]]; İzmir 0 [[0,1]]; ılık 0 [[0,1]]"
+  check_both_ways("5 İzmir\n4 Iğdır\n3 ılık", [
+    ("i", ordinary),
+    ("I", ordinary),
+    ("ı", "ılık 0 [[0,1]]; İzmir 0 [[0,1]]; Iğdır 0 [[0,1]]"),
+    ("İ", "İzmir 0 [[0,1]]; Iğdır 0 [[0,1]]; ılık 0 [[0,1]]"),
+  ])
+}
+
+test "two corrected accents cost no more than one, and with a real mistake they cost nothing" {
+  check_both_ways("9 résumé\n5 resumé\n1 resumes", [
+    ("resume", "resumes 0 [[0,6]]; résumé 0 [[0,6]]; resumé 0 [[0,6]]"),
+    ("rseume", "résumé 1 [[0,6]]; resumé 1 [[0,6]]; resumes 1 [[0,6]]"),
+  ])
+}
+
+test "a curly apostrophe, a full-width letter and half a Korean syllable are letters of their own" {
+  check_finds(
+    "5 O'Hare\n4 ＮＨＫ\n3 한국",
+    [],
+    [("o\u{2019}h", "O'Hare 1 [[0,1],[2,3]]"), ("nhk", ""), ("하", ""), ("한", "한국 0 [[0,1]]")],
+  )
+}
+
+test "quotes and backslashes are escaped in a text and in a phrase, and each is one letter" {
+  with_server(phrases: `5 say "hi"\now`, () => {
+    expect send("a", [`ask b 1 "say \"h"`])
+      == [`suggest b 1 [{"phrase":"say \"hi\"\\now","mistakes":0,"marks":[[0,6]]}]`]
+  })
+}

@@ -152,6 +152,24 @@ test "a bad text is refused, and a line that isn't a command closes the connecti
   })
 }
 
+test "closing an unknown box does nothing, a bad text uses up its number, and the highest is good" {
+  with_server(phrases: "5 Paris", () => {
+    reply = write_bytes("a", "close nobody\n", 1s)
+    expect reply.bytes().is_empty() and not reply.is_closed()
+    expect send("a", ["ask b 5 pa"]) == ["refuse b 5 bad_text"]
+    expect send("a", [`ask b 5 "x"`]) == ["refuse b 5 stale"]
+    expect send("a", [`ask b 9223372036854775807 "x"`]) == ["suggest b 9223372036854775807 []"]
+  })
+}
+
+test "a blank line is a bad command" {
+  with_server(phrases: "5 Paris", () => {
+    reply = write_bytes("a", "ask a 1 \"x\"\n\nask b 1 \"x\"\n", 1s)
+    expect reply.bytes() == "suggest a 1 []\nerror bad_command\n"
+    expect reply.is_closed()
+  })
+}
+
 test "until the front end stops sending, boxes take turns even after a bad command" {
   with_server(() => {
     requests = ["slow", "slower"].map(box => "ask {box} 1 \"{"x".repeat(256)}\"\n").join("")
