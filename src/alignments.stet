@@ -11,6 +11,9 @@ import ./trie { Trie }
 
 pub const max_mistakes = 2
 
+// There's a row for each number of mistakes, from none on.
+pub const row_count = max_mistakes + 1
+
 pub type Mistakes = Int where 0 <= it <= max_mistakes
 
 type Row = List<List<Spot>>
@@ -49,7 +52,7 @@ pub type Alignments {
   pub readonly saved_size: Int = 0,
 }
   // No cell is ever out of date, whatever was typed before.
-  claim @rows.size == max_mistakes + 1
+  claim @rows.size == row_count
     and every mistakes, row in @rows { is_row(@trie, row, @typed, mistakes, @forgotten) }
   claim @forgotten == 0 or every row in @rows { @forgotten + needed_columns <= row.size }
   claim @saved_size == size_of(@rows[0]) + size_of(@rows[1]) + size_of(@rows[2])
@@ -57,7 +60,7 @@ pub type Alignments {
 pub fn Alignments.new(take trie: Frozen<Trie>, take typed: Frozen<List<Char>>) -> Alignments {
   claim identical(result.trie, old trie) and result.typed == old typed and result.saved_size == 0
 
-  Alignments { trie, typed, rows: List.filled(max_mistakes + 1, Row()) }
+  Alignments { trie, typed, rows: List.filled(row_count, Row()) }
 }
 
 // Changes the text. A cell depends only on its own prefix, so those that both texts share are kept.

@@ -1,5 +1,5 @@
 // The work that's been done toward finding a text in each way, which the next text can reuse.
-import ./alignments { Alignments, Mistakes, too_many_spots }
+import ./alignments { Alignments, Mistakes, row_count, too_many_spots }
 import ./index { KeyIndex }
 import ./phrases { Rank, no_phrase }
 import ./ranking { Scope, Way }
@@ -85,7 +85,7 @@ pub fn Finder.forget_passed(edit self, room: Size) {
 }
 
 pub spec fn Finder.missing_cells(self) -> Int {
-  claim 0 <= result <= (if @scope().any_word { 6 } else { 3 }) * (@typed().size + 1)
+  claim 0 <= result <= (if @scope().any_word { 2 } else { 1 }) * row_count * (@typed().size + 1)
 
   @starts.all_missing_cells()
     + if @words is some(words) { words.inside.all_missing_cells() } else { 0 }

@@ -1,16 +1,13 @@
 // Finds the best phrases for a typed text, in small steps, so that it can be put aside at any time.
 //
-// It takes the exact matches first, in each way, then those that only need their accents corrected,
-// then those with one mistake, and so on. It stops as soon as it has enough, so it never looks for
-// matches that wouldn't be shown.
-import ./accents { Accents }
-import ./alignments { Mistakes }
+// It goes through the stages in stages.stet, the best matches' first. It stops as soon as it has
+// enough, so it never looks for matches that wouldn't be shown.
+import ./alignments { Mistakes, row_count }
 import ./finders { Finders }
 import ./index { Index }
 import ./phrases { Rank, no_phrase }
-import ./ranking {
-  Match, Scope, Way, allowance, grade_of, is_best, is_best_before, is_match, max_matches,
-}
+import ./ranking { Match, Scope, allowance, is_best, is_best_before, max_matches }
+import ./stages { Route, Stage, first_stage }
 
 table allowed_mistakes(typed_letters: Size) -> Mistakes {
   0..=2 => 0
@@ -20,23 +17,15 @@ table allowed_mistakes(typed_letters: Size) -> Mistakes {
 
 pub type Search {
   finders: Finders,
-  accents: Accents = :kept,  // The matches of a better grade than these three have been taken.
-  mistakes: Size = 0,
-  way: Way = :start,
-  taken: List<Match> = [],
+  stage: Stage = first_stage,
+  taken: List<Match> = [],  // the best matches of the earlier stages
 }
-  claim @mistakes <= allowance(@finders.typed())
-    or (@mistakes == allowance(@finders.typed()) + 1 and @way is :start)
-  claim @way is :start or @finders.scope().any_word
-  claim @mistakes == 0 or (@accents is :ignored and @way is not :scattered)
-  claim @mistakes > 0 or @accents is :kept or @finders.has_accents()
-  claim is_best_before(
-    @finders.scope(),
-    @finders.typed(),
-    @taken,
-    grade_of(@accents, @mistakes, @way),
-    0,
+  claim @stage.mistakes <= allowance(@finders.typed())
+    or (@stage.mistakes == allowance(@finders.typed()) + 1 and @stage.way is :start)
+  claim Route { any_word: @finders.scope().any_word, has_accents: @finders.has_accents() }.visits(
+    @stage
   )
+  claim is_best_before(@finders.scope(), @finders.typed(), @taken, @stage.grade(), 0)
 
 pub fn Search.new(index: Index, take typed: List<Char>) -> Search {
   claim result.scope() == index.scope() and result.typed() == old typed
@@ -51,7 +40,7 @@ pub fn Search.retype(edit self, take typed: List<Char>) {
   claim @saved_size() <= (old self).saved_size()
 
   @finders.retype(typed)
-  (@accents, @mistakes, @way) = (:kept, 0, :start)
+  @stage = first_stage
   @taken.clear()
 }
 
@@ -63,7 +52,7 @@ pub fn Search.typed(self) -> [Char] { @finders.typed() }
 pub fn Search.saved_size(self) -> Int { @finders.saved_size }
 
 pub fn Search.is_done(self) -> Bool {
-  @taken.size == max_matches or @mistakes > allowed_mistakes(@typed().size)
+  @taken.size == max_matches or @stage.mistakes > allowed_mistakes(@typed().size)
 }
 
 pub fn Search.matches(self) -> [Match] {
@@ -73,38 +62,34 @@ pub fn Search.matches(self) -> [Match] {
   @taken
 }
 
-// The most steps that the search may yet take: one for each missing cell and unscanned phrase, and
-// one to rank each grade.
+fn Search.route(self) -> Route {
+  Route { any_word: @finders.get(:ignored).is_any_word(), has_accents: @finders.has_accents() }
+}
+
+// The most cells that it can need. Each way but a scan has a table of them, with a column for each
+// prefix of the text. If there are accents, that's so both with them and without.
+spec fn Search.max_cells(self) -> Int {
+  tables = (if @scope().any_word { 2 } else { 1 }) * (if @finders.has_accents() { 2 } else { 1 })
+  tables * row_count * (@typed().size + 1)
+}
+
+// The most steps that the search may yet take: one to fill each cell, one to scan each phrase, and
+// one to take each stage's matches.
 pub spec fn Search.steps_left(self) -> Int {
+  spec spellings = if @finders.has_accents() { 2 } else { 1 }
   claim result >= 0
-  claim @scope().any_word
-    or result <= (if @finders.has_accents() { 6 } else { 3 }) * (@typed().size + 2)
 
-  // The passes that allow no mistakes and aren't over. With --any-word, each ends in a scan.
-  passes = if @mistakes > 0 {
-    0
-  } else if @accents is :kept and @finders.has_accents() {
-    2
-  } else {
-    1
-  }
+  // Without a scan, no row costs more than a step for each of its cells and one for its stage.
+  claim @scope().any_word or result <= spellings * row_count * (@typed().size + 2)
 
-  if not @scope().any_word {
-    return @finders.missing_cells() + passes + min(3 - @mistakes, 2)
-  }
-
-  // A scan may forget every cell, so until it's over they're all still to come.
-  cells = if @way is :scattered { 0 } else { @finders.missing_cells() }
-  repeats = passes * 12 * (@typed().size + 1)
-  cells
-    + repeats
-    + @finders.unscanned()
-    + grade_of(:ignored, 3, :start)
-    - grade_of(@accents, @mistakes, @way)
+  // A scan may forget every cell, so each one that isn't over counts them all again.
+  cells_before_scan = if @stage.way is :scattered { 0 } else { @finders.missing_cells() }
+  cells = cells_before_scan + @route().scans_left(@stage) * @max_cells()
+  cells + @finders.unscanned() + @route().stages_left(@stage)
 }
 
 pub fn Search.is_scanning(self) -> Bool {
-  @way is :scattered and not @finders.get(@accents).is_ready(0, @way)
+  @stage.way is :scattered and not @finders.get(@stage.accents).is_ready(0, :scattered)
 }
 
 // Takes one step, and forgets what it can until its saved work fits in `room`. It only keeps more
@@ -129,42 +114,30 @@ pub fn Search.step(edit self) {
   claim @scope() == (old self).scope() and @typed() == (old self).typed()
   claim @steps_left() < (old self).steps_left()
 
-  if not @finders.get(@accents).is_ready(@mistakes, @way) {
-    return @finders.advance(@accents, @mistakes, @way)
+  if not @finders.get(@stage.accents).is_ready(@stage.mistakes, @stage.way) {
+    return @finders.advance(@stage.accents, @stage.mistakes, @stage.way)
   }
 
-  add_matches(edit @taken, @finders, @accents, @mistakes, @way)
-  if @way is :start and @finders.get(@accents).is_any_word() {
-    @way = :inside
-  } else if @way is :inside and @mistakes == 0 {
-    @way = :scattered
-  } else if @accents is :kept and @finders.has_accents() {
-    (@accents, @way) = (:ignored, :start)
-  } else {
-    proof if @accents is :kept {
-      ranking.no_accents_to_correct(@finders.scope(), @finders.typed(), @taken)
-    }
-
-    (@accents, @mistakes, @way) = (:ignored, @mistakes + 1, :start)
+  next = @route().after(@stage)
+  add_matches(edit @taken, @finders, @stage)
+  proof if @stage.accents is :kept and next.mistakes > 0 {
+    ranking.no_accents_to_correct(@finders.scope(), @finders.typed(), @taken)
   }
+
+  @stage = next
 }
 
-// Adds the most popular phrases whose best match is of that grade, while there's room.
-fn add_matches(
-  edit taken: List<Match>,
-  finders: Finders,
-  accents: Accents,
-  mistakes: Mistakes,
-  way: Way,
-) {
+// Adds the most popular phrases whose best match is of that stage, while there's room.
+fn add_matches(edit taken: List<Match>, finders: Finders, stage: Stage) {
   spec scope = finders.scope()
   spec typed = finders.typed()
-  spec grade = grade_of(accents, mistakes, way)
-  proved require finders.get(accents).is_ready(mistakes, way)
-  proved require mistakes == 0 or (accents is :ignored and way is not :scattered)
+  spec grade = stage.grade()
+  proved require stage is not :three_mistakes
+  proved require finders.get(stage.accents).is_ready(stage.mistakes, stage.way)
   proved require is_best_before(scope, typed, taken, grade, 0)
   claim is_best_before(scope, typed, taken, grade + 1, 0)
 
+  (accents, mistakes, way) = (stage.accents, stage.mistakes, stage.way)
   var from: Rank = 0
   while taken.size < max_matches {
     invariant is_best_before(scope, typed, taken, grade, from)
