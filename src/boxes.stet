@@ -258,7 +258,7 @@ pub fn Boxes.step(edit self, memory: Memory = :ample, input: Input = :open) -> A
 
   box.search.step_within(room)
   @is_mid_turn = box.search.saved_size() > room
-  box.borrowed = if @is_mid_turn { 0 } else { max(box.search.saved_size() - @room.own, 0) }
+  box.borrowed = if @is_mid_turn { 0 } else { Size(max(box.search.saved_size() - @room.own, 0)) }
   @lent = lent_to_others + box.borrowed
   if not box.search.is_done() {
     if @is_mid_turn or input is :ended { @line.push_front(name) } else { @line.push_back(name) }

@@ -83,7 +83,7 @@ test "when there are too many boxes, the open ones still work, and closing one m
   expect boxes.finish().size == max_boxes
 }
 
-fn Boxes.saved(self, name: Str) -> Int { @open[name].search.saved_size() }
+fn Boxes.saved(self, name: Str) -> i128 { @open[name].search.saved_size() }
 
 test "a box is answered when another has all the spare room, which closing gives back" {
   var roomy = new_boxes()

@@ -1,4 +1,5 @@
-// The work that's been done toward finding a text in each way, which the next text can reuse.
+// The work that's been done toward finding a text in each way, which the next text can reuse. A
+// finder compares letters just as it's given them, and leaves accents to the search that owns it.
 import ./alignments { Alignments, Mistakes, row_count, too_many_spots }
 import ./index { KeyIndex }
 import ./phrases { Rank, no_phrase }
@@ -84,8 +85,14 @@ pub fn Finder.forget_passed(edit self, room: Size) {
   @saved_size = size_of(@starts, @words)
 }
 
+// Start and inside matches each have a table, with a column for each prefix of the text.
+pub spec fn Finder.cell_count(self) -> Int {
+  tables = if @scope().any_word { 2 } else { 1 }
+  tables * row_count * (@typed().size + 1)
+}
+
 pub spec fn Finder.missing_cells(self) -> Int {
-  claim 0 <= result <= (if @scope().any_word { 2 } else { 1 }) * row_count * (@typed().size + 1)
+  claim 0 <= result <= @cell_count()
 
   @starts.all_missing_cells()
     + if @words is some(words) { words.inside.all_missing_cells() } else { 0 }

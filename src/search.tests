@@ -276,3 +276,40 @@ test "the work of a search that was cut short is reused too" {
   for _ in 0..8 { search.step() }
   expect search.count_steps("intrenation") == 3 * (12 + 1) - 8
 }
+
+fn new_search(phrases: [Str], typed: Str) -> Search {
+  Search.new(Index.new(phrases.map(phrase => phrase.char_list())), typed.char_list())
+}
+
+// Returns the best rank that the stage's finder has, and the number of steps that it took.
+fn Search.first(edit self, stage: Stage) -> (Int, Int) {
+  var steps = 0
+  while not @is_ready(stage) {
+    @work_toward(stage)
+    steps += 1
+  }
+
+  (@finder(stage.accents).best_from(stage.mistakes, stage.way, 0), steps)
+}
+
+test "a text is found with its accents and without, and each reuses its own work" {
+  var search = new_search(["perú", "peru"], "peru")
+  expect search.first(:exact_start) == (1, 5) and search.first(:plain_start) == (0, 5)
+  search.retype("perú".char_list())
+  expect search.first(:exact_start) == (0, 1) and search.first(:plain_start) == (0, 0)
+  while not search.is_done() { search.take_turn(0) }
+  expect search.saved_size() == 0 and search.first(:exact_start) == (0, 5)
+}
+
+test "while there's no accent in the list or the text, the work is done and kept only once" {
+  var search = new_search(["peru"], "peru")
+  expect search.first(:exact_start) == (0, 5) and search.first(:plain_start) == (0, 0)
+  size = search.saved_size()
+
+  search.retype("perú".char_list())
+  expect search.first(:exact_start) == (Int(no_phrase), 5) and search.first(:plain_start) == (0, 0)
+  expect search.has_accents() and search.saved_size() > size
+
+  search.retype("peru".char_list())
+  expect not search.has_accents() and search.saved_size() == size
+}
