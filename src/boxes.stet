@@ -3,6 +3,7 @@
 // the box's work fits in its room. So only one box at a time has more than that. Once the input has
 // ended, they're answered one by one instead.
 import ./index { Index }
+import ./memory { Memory }
 import ./protocol { BoxName, Refusal, Request, RequestNumber, Typed }
 import ./ranking { Match, is_best }
 import ./search { Search }
@@ -15,10 +16,6 @@ pub data Room { own: u32, spare: u32 }
 
 // A spot has 8 bytes, so these are 32 KB and 128 MB.
 pub const usual_room = Room { own: 4096, spare: 16 << 20 }
-
-// How much memory the server has left. While it's low nothing is lent, and once it's exhausted even
-// a box's own room is withheld.
-pub type Memory = ample | low | exhausted
 
 // Whether the front end may still send. Once it has stopped it may also have gone, and only a reply
 // can show that.

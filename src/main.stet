@@ -8,6 +8,7 @@ import net
 import tasks
 import server/listener
 import ./catalog { Catalog }
+import ./memory
 import ./phrases
 import ./talk
 
@@ -21,7 +22,7 @@ data Options is cli.Cli {
 fn main() {
   Options { listen: address, phrases: file, any_word } = cli.read<Options>("suggest")
   catalog = Catalog.new(phrases.parse(io.read(file.path())), any_word)
-  talk.check_room()
+  memory.check_room()
   has_listened = listener.serve(
     address.host,
     address.port,

@@ -1,7 +1,8 @@
 // Turns one connection's input into its output. Nothing here waits.
 import ./alignments
-import ./boxes { Answer, Boxes, Input, Memory, usual_room }
+import ./boxes { Answer, Boxes, Input, usual_room }
 import ./catalog { Catalog }
+import ./memory { Memory }
 import ./protocol { Command, Suggestion }
 
 pub type Session {

@@ -1,18 +1,18 @@
 // Handles one front end's connection. It alternates between reading what has arrived and a short
 // spell of searching, so a newer keystroke is seen while the older one's search is still going.
 import net
-import runtime
 import tasks
 import server/listener { Connection, EndReason }
-import ./boxes { Input, Memory, max_boxes, usual_room }
+import ./boxes { Input, max_boxes, usual_room }
 import ./catalog { Catalog }
+import ./memory
 import ./session { NotACommand, Session }
 
 // A spell ends at whichever of these comes first.
 const spell_time = 1ms
 const spell_steps = 256
 
-// How long a spell may run over while memory is exhausted. A connection is ended after 10 s.
+// How long a spell may run over while memory_left is exhausted. A connection is ended after 10 s.
 const max_overtime = 5s
 
 // How much a front end may send while it isn't reading its replies, before it has to wait.
@@ -86,18 +86,18 @@ fn read_more(edit connection: Connection, patience: Duration) -> Input fails End
 fn search_and_reply(edit connection: Connection, edit session: Session, input: Input)
     fails EndReason {
   deadline = Clock.monotonic() + spell_time
-  memory = memory_left()
+  memory_left = memory.left()
   for _ in 0..spell_steps {
     if not session.has_work() { break }
-    session.step(memory, input)
+    session.step(memory_left, input)
     if Clock.monotonic() >= deadline { break }
   }
 
   // There's no memory for every connection to be partway through a turn at once.
-  while memory is :exhausted
+  while memory_left is :exhausted
       and session.is_mid_turn()
       and Clock.monotonic() < deadline + max_overtime {
-    session.step(memory, input)
+    session.step(memory_left, input)
   }
 
   output = session.take_output()
@@ -105,32 +105,6 @@ fn search_and_reply(edit connection: Connection, edit session: Session, input: I
 
   // This lets the other connections run.
   if not tasks.yield_now() { fail EndReason.aborted }
-}
-
-// The process has too little memory left to serve anyone. Both sizes are in bytes.
-pub data NoRoom { used: Int, limit: Int }
-
-NoRoom is Shown {
-  fn text(self) -> LogLine {
-    (used, limit) = (@used >> 20, @limit >> 20)
-    "with its phrases, the server uses {used} MB, over two thirds of its {limit} MB memory limit"
-  }
-}
-
-// Fails if the process is already using so much that it would end the larger connections.
-pub fn check_room() fails NoRoom {
-  limit = runtime.read(:memory_limit) else return
-  used = runtime.read(:memory) else return
-  if used > limit / 3 * 2 { fail NoRoom { used, limit } }
-}
-
-// Many connections' saved work can add up to more than the process has. It begins to end the larger
-// connections at about two thirds of its limit. This stops soon enough to leave room for the boxes
-// themselves, of all the connections that the listener admits.
-fn memory_left() -> Memory {
-  limit = runtime.read(:memory_limit) else return :ample
-  used = runtime.read(:memory) else return :ample
-  if used < limit / 100 * 45 { :ample } else if used < limit / 100 * 55 { :low } else { :exhausted }
 }
 
 pub fn send_goodbye(socket: net.Conn, reason: EndReason) {
