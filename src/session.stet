@@ -1,4 +1,4 @@
-// Turns one connection's input into its output. Nothing here waits.
+// Turns the bytes that one connection receives into its replies. Nothing here waits.
 import ./alignments
 import ./boxes { Answer, Boxes, Input, usual_room }
 import ./catalog { Catalog }
@@ -9,7 +9,7 @@ pub type Session {
   catalog: read Catalog,
   boxes: Boxes,
   output: Text = "",
-  is_skipping: Bool = false,  // whether the input is partway through a line that was too long
+  is_skipping: Bool = false,  // whether it's partway through a line that was too long
 }
   // The boxes search the same phrases that their matches are looked up in.
   claim @boxes.index.scope() == @catalog.index.scope()
@@ -29,22 +29,22 @@ pub fn Session.new(catalog: Catalog) -> Session {
 
 // Carries out each whole line, and returns how many bytes it used. A line that's too long is dealt
 // with as soon as that's known, so the bytes that are left over are never more than a line.
-pub fn Session.receive(edit self, input: [u8]) -> Size fails NotACommand {
+pub fn Session.receive(edit self, bytes: [u8]) -> Size fails NotACommand {
   claim never panics
   claim terminates
 
-  var rest = input
+  var rest = bytes
   loop {
     (line, after) = rest.cut('\n')
     if after is none and not protocol.is_too_long(line) and not @is_skipping {
-      return input.size - rest.size
+      return bytes.size - rest.size
     }
 
     if not @is_skipping { @run(protocol.parse_command(line) else fail NotACommand {}) }
     @is_skipping = after is none
 
     // One byte of an unfinished line is left over, so that the connection still times that line.
-    rest = after else return input.size - min(line.size, 1)
+    rest = after else return bytes.size - min(line.size, 1)
   }
 }
 

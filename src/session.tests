@@ -4,11 +4,11 @@ import ./marks
 import ./model
 import ./protocol { max_line_size }
 
-// Feeds `input` to a session in pieces, as a connection would, and then finishes the searches.
-fn replies(input: [u8], piece_size: Size) -> List<Text> {
+// Feeds `bytes` to a session in pieces, as a connection would, and then finishes the searches.
+fn replies(bytes: [u8], piece_size: Size) -> List<Text> {
   catalog = Catalog.new(["pear"])
   var session = Session.new(catalog), buffer = List<u8>()
-  for piece in input.chunks(piece_size) {
+  for piece in bytes.chunks(piece_size) {
     buffer.extend(piece)
     buffer.remove_range(0, session.receive(buffer))
     expect buffer.size <= max_line_size + Int(buffer.ends_with("\r"))
@@ -19,14 +19,14 @@ fn replies(input: [u8], piece_size: Size) -> List<Text> {
 }
 
 test "lines may be split anywhere and end in CR LF, and an unfinished one waits" {
-  input = "ask a 1 \"x\"\r\nask b 1 \"é\"\nask c 1 \"x\"\nclose c\r\nask a 2 \"x\""
-  expect replies(input, each(1..60)) == ["suggest a 1 []", "suggest b 1 []"]
+  bytes = "ask a 1 \"x\"\r\nask b 1 \"é\"\nask c 1 \"x\"\nclose c\r\nask a 2 \"x\""
+  expect replies(bytes, each(1..60)) == ["suggest a 1 []", "suggest b 1 []"]
 }
 
 test "a huge paste is refused for its own box, and the next line is read" {
   paste = "x".repeat(each(max_line_size - 10, max_line_size - 9, 20_000))
-  input = "ask a 1 \"x\"\nask a 2 \"{paste}\"\nask b 1 \"x\"\n"
-  expect replies(input, each(1, 1000, 100_000)) == ["refuse a 2 too_long", "suggest b 1 []"]
+  bytes = "ask a 1 \"x\"\nask a 2 \"{paste}\"\nask b 1 \"x\"\n"
+  expect replies(bytes, each(1, 1000, 100_000)) == ["refuse a 2 too_long", "suggest b 1 []"]
 }
 
 test "the longest line may end in CR LF" {
@@ -40,14 +40,14 @@ test "a number that runs past the longest line isn't taken for a smaller one" {
 test "wherever the limit falls, a reply has its request's number, however the line ends or arrives" {
   size = each(4094..4106)
   line = "ask a " + `123 "x"`.pad_start(size - 6, '0')
-  input = line + each("\n", "\r\n")
+  bytes = line + each("\n", "\r\n")
   piece_size = each(4095..4100)
   if size <= 4096 {
-    expect replies(input, piece_size) == ["suggest a 123 []"]
+    expect replies(bytes, piece_size) == ["suggest a 123 []"]
   } else if line[..4096].contains("123 ") {
-    expect replies(input, piece_size) == ["refuse a 123 too_long"]
+    expect replies(bytes, piece_size) == ["refuse a 123 too_long"]
   } else {
-    expect replies(input, piece_size) fails NotACommand {}
+    expect replies(bytes, piece_size) fails NotACommand {}
   }
 }
 

@@ -16,7 +16,7 @@ const spell_steps = 256
 const max_overtime = 5s
 
 // How much a front end may send while it isn't reading its replies, before it has to wait.
-const max_unread_input = 1 << 20
+const max_unread_bytes = 1 << 20
 
 // Nothing but input wakes a connection.
 const never_woken = tasks.Notify.new()
@@ -32,47 +32,72 @@ pub const options: listener.Options = listener.Options {
 // The boxes' saved work leaves most of a connection's memory for the search whose turn it is.
 expect 8 * (max_boxes * usual_room.own + usual_room.spare) < options.limits.memory / 4
 
+// How far a connection is from its end. Requests are only taken while it's serving. After that, it
+// lasts until those that were taken have been answered.
+type Phase =
+  | serving
+  | input_ended
+  | shutting_down
+  | rejecting(Input)  // A line wasn't a command, so the client may be speaking some other protocol.
+
+fn Phase.input(self) -> Input {
+  match self {
+    :serving | :shutting_down => :open
+    :input_ended => :ended
+    :rejecting(input) => input
+  }
+}
+
 pub fn handle_connection(edit connection: Connection, catalog: Catalog) fails EndReason {
   // A full listener can evict a client that has sent nothing here, but not in read_more.
   connection.mark_idle()
   connection.fill_buffer()
 
-  var session = Session.new(catalog), input = Input.open
-  is_understood = serve_requests(edit connection, edit session, edit input)
-
-  // No more requests will be read, but those that were are still owed their answers. If the front
-  // end has gone, the first of those brings back a reset, and sending the next one fails.
-  while not session.is_idle() {
-    search_and_reply(edit connection, edit session, input)
-
-    // The end of the input may be behind whatever followed a bad command.
-    if input is :open and not listener.is_draining() {
-      connection.skip(connection.buffered_size())
-      input = read_more(edit connection, 0s)
-    }
-  }
-
-  if not is_understood { connection.send("error bad_command\n") }
-}
-
-// Returns true at the end of the input or at a shutdown. Returns false after a line that isn't a
-// command, since the client may be speaking some other protocol.
-fn serve_requests(edit connection: Connection, edit session: Session, edit input: Input) -> Bool
-    fails EndReason {
-  loop {
-    // Sending reads input too, so look at the buffer however the last wait ended.
-    used = session.receive(connection.buffered()) catch NotACommand(_) { return false }
-    connection.skip(used)
-    if input is :ended or listener.is_draining() { return true }
-
+  var session = Session.new(catalog)
+  var phase = take_requests(edit connection, edit session, :open)
+  while phase is :serving or not session.is_idle() {
     if session.is_idle() {
       connection.mark_idle()
-      input = read_more(edit connection, forever)
+      phase = listen(edit connection, edit session, phase, forever)
     } else {
-      search_and_reply(edit connection, edit session, input)
-      input = read_more(edit connection, 0s)
+      // If the front end has gone, a reply brings back a reset, and sending the next one fails.
+      search_and_reply(edit connection, edit session, phase.input())
+      phase = listen(edit connection, edit session, phase, 0s)
     }
   }
+
+  if phase is :rejecting(_) { connection.send("error bad_command\n") }
+}
+
+// Reads as much as the phase calls for, and returns the next phase.
+fn listen(
+  edit connection: Connection,
+  edit session: Session,
+  phase: Phase,
+  patience: Duration,
+) -> Phase fails EndReason {
+  match phase {
+    :serving => {
+      input = read_more(edit connection, patience)
+      take_requests(edit connection, edit session, input)
+    }
+
+    // The end of the input may be behind whatever followed the bad command.
+    :rejecting(:open) if not listener.is_draining() => {
+      connection.skip(connection.buffered_size())
+      :rejecting(read_more(edit connection, patience))
+    }
+    :rejecting(_) | :input_ended | :shutting_down => phase
+  }
+}
+
+// Carries out the lines that have arrived, and returns the phase that follows. Sending reads too,
+// so there may be some however the last wait ended.
+fn take_requests(edit connection: Connection, edit session: Session, input: Input) -> Phase {
+  used = session.receive(connection.buffered()) catch NotACommand(_) { return :rejecting(input) }
+  connection.skip(used)
+  if input is :ended { return :input_ended }
+  if listener.is_draining() { :shutting_down } else { :serving }
 }
 
 fn read_more(edit connection: Connection, patience: Duration) -> Input fails EndReason {
@@ -101,7 +126,7 @@ fn search_and_reply(edit connection: Connection, edit session: Session, input: I
   }
 
   output = session.take_output()
-  if not output.is_empty() { connection.send_while_reading(output, max_unread_input) }
+  if not output.is_empty() { connection.send_while_reading(output, max_unread_bytes) }
 
   // This lets the other connections run.
   if not tasks.yield_now() { fail EndReason.aborted }
