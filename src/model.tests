@@ -1,4 +1,4 @@
-// A slow, plain version of the search, written from the rules in NOTES.md. It shares no code with
+// A slow, simple version of the search, written from the rules in README.md. It shares no code with
 // the real one, and mustn't, or one slip would change both.
 
 // With so few letters, generated words often nearly match.

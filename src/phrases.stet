@@ -39,8 +39,8 @@ fn parse_line(line: [u8]) -> Entry {
   if count < 0 { fail Problem.no_count }
 
   entry = Entry.new(text[gap..].trim(), count)
-  if entry.key.is_empty() { fail Problem.no_phrase }
-  if entry.key.size > max_letters { fail Problem.too_long }
+  if entry.identity.is_empty() { fail Problem.no_phrase }
+  if entry.identity.size > max_letters { fail Problem.too_long }
   entry
 }
 
@@ -64,7 +64,7 @@ spec fn entries_on(lines: [[u8]]) -> [Entry] {
 pub fn parse(file: [u8]) -> List<Text> {
   spec lines = (file.strip_prefix("\u{feff}") else file).parts('\n')
   claim if succeeds {
-    any keys: List<List<Char>> { is_ranking(entries_on(lines), result, keys) }
+    any identities: List<List<Char>> { is_ranking(entries_on(lines), result, identities) }
   }
 
   // Each phrase is spelled just as on one of the lines, byte for byte.

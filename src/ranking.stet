@@ -245,10 +245,11 @@ pub proof fn exact_keeps_its_place(
 }
 
 proof fn same_exact_start(keys: [List<Char>], typed: [Char], a: [Match], b: [Match], at: Int) {
-  spec plain = Scope { keys, any_word: false }
-  spec wide = Scope { keys, any_word: true }
+  spec from_start = Scope { keys, any_word: false }
+  spec from_any_word = Scope { keys, any_word: true }
 
-  require is_best(plain, typed, a), is_best(wide, typed, b), 0 <= at < a.size, a[at].grade() == 0
+  require is_best(from_start, typed, a), is_best(from_any_word, typed, b)
+  require 0 <= at < a.size, a[at].grade() == 0
   decreases at
 
   claim every i in 0..=at { b.get(i) == a[i] }
