@@ -1,5 +1,6 @@
 // How a phrase or a typed text becomes the letters that are compared.
 import unicode
+import ./rising { is_rising }
 
 // The longest phrase, and the longest text that's searched for.
 pub const max_letters = 256
@@ -64,15 +65,11 @@ fn owners_of_parts(characters: [Char]) -> List<Size> {
   parts.map(((_, owner)) => owner)
 }
 
-spec fn are_rising(places: [Size]) -> Bool {
-  every i in 1..places.size { places[i - 1] < places[i] }
-}
-
 // Returns the places of the text's characters that its letters at `places` come from. `letters`
 // is `of(text)`, which the caller has already.
 pub fn sources(text: Str, letters: [Char], places: [Size]) -> List<Size> {
   claim if letters == folded(text) { result == places }
-  claim if are_rising(places) { are_rising(result) }
+  claim if is_rising(places) { is_rising(result) }
   claim every at in result { places.has(at) or at < folded(text).size }
 
   characters = folded(text)

@@ -1,4 +1,5 @@
 // Which letters of a phrase may be marked. marks.stet is proved to mark just such letters.
+import ./rising { is_rising }
 
 // Whether `typed` can be read as the key's letters from `at` on, with at most that many mistakes,
 // so that the marks are just the letters that were right or swapped.
@@ -27,15 +28,13 @@ pub spec fn is_marking(marked: [Size], typed: [Char], key: [Char], at: Int, mist
   is_right or is_wrong or is_extra or is_missing or is_swapped
 }
 
-pub spec fn are_in_order(marked: [Size], key: [Char]) -> Bool {
-  (every mark in marked { mark < key.size })
-    and every i in 1..marked.size { marked[i - 1] < marked[i] }
+pub spec fn rise_within(marked: [Size], key: [Char]) -> Bool {
+  is_rising(marked) and every mark in marked { mark < key.size }
 }
 
 // The marks rise, and end within the phrase and near the length of the text.
 pub spec fn stay_near(marked: [Size], typed: [Char], key: [Char], at: Int, mistakes: Int) -> Bool {
-  (every mark in marked { at <= mark < key.size and mark < at + typed.size + mistakes })
-    and every i in 1..marked.size { marked[i - 1] < marked[i] }
+  rise_within(marked, key) and every mark in marked { at <= mark < at + typed.size + mistakes }
 }
 
 pub spec fn times_marked(letter: Char, marked: [Size], key: [Char]) -> Int {

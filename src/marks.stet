@@ -1,8 +1,9 @@
 // Finds which of a phrase's letters were typed.
 import ./alignments { Mistakes }
 import ./letters
-import ./marking { are_in_order, is_marking }
+import ./marking { is_marking, rise_within }
 import ./readings { fits }
+import ./rising { is_rising }
 import ./spelling { is_within }
 import ./tails { is_inside, is_inside_at }
 import ./words { is_word_start }
@@ -16,7 +17,7 @@ pub data Run { start: Size, end: Size }
 pub fn positions(typed: [Char], key: [Char], mistakes: Mistakes, start: Size = 0) -> List<Size>? {
   require start <= key.size
   claim if result is some(marked) {
-    is_marking(marked, typed, key, start, mistakes) and are_in_order(marked, key)
+    is_marking(marked, typed, key, start, mistakes) and rise_within(marked, key)
   }
 
   claim if is_within(typed, key[start..], mistakes) { result is not none }
@@ -47,7 +48,7 @@ pub spec fn is_inside_marking(marked: [Size], typed: [Char], key: [Char], mistak
 // The same as `positions`, from the earliest of the key's later words that the text matches.
 pub fn inside_positions(typed: [Char], key: [Char], mistakes: Mistakes) -> List<Size>? {
   claim if result is some(marked) {
-    is_inside_marking(marked, typed, key, mistakes) and are_in_order(marked, key)
+    is_inside_marking(marked, typed, key, mistakes) and rise_within(marked, key)
   }
 
   claim if is_inside(typed, key, mistakes) { result is not none }
@@ -121,7 +122,7 @@ pub fn runs(positions: [Size]) -> List<Run> {
   claim every run in result { run.start < run.end }
 
   // Rising positions give runs that are in order, with a gap between them.
-  claim if every i in 1..positions.size { positions[i - 1] < positions[i] } {
+  claim if is_rising(positions) {
     every i in 1..result.size { result[i - 1].end < result[i].start }
   }
 

@@ -3,6 +3,7 @@
 // A beginning's hash chooses its list, and no letters are stored. So a list may also have phrases
 // that are only there for another beginning, and every candidate still has to be tried.
 import ./phrases { Rank, no_phrase }
+import ./rising { is_rising }
 import ./scattering { begins, has_words }
 import ./words { is_word_letter, is_word_start }
 
@@ -26,12 +27,6 @@ pub spec fn is_word(letters: [Char]) -> Bool {
   letters.size > 0 and every letter in letters { is_word_letter(letter) }
 }
 
-pub spec fn is_rising(ranks: [Rank]) -> Bool {
-  every j in 0..ranks.size {
-    every i in 0..j { ranks[i] < ranks[j] }
-  }
-}
-
 // Whether the phrase is listed for each beginning of the word at `start`, as far as `limit`.
 spec fn lists_word(lists: [List<Rank>], rank: Rank, key: [Char], start: Int, limit: Int) -> Bool {
   lists.size > 0 and start >= 0 and every end in start + 1..=min(limit, key.size) {
@@ -47,8 +42,8 @@ spec fn lists_phrase(lists: [List<Rank>], rank: Rank, key: [Char]) -> Bool {
   }
 }
 
-// Whether each list is in order, and has only the first `count` phrases.
-spec fn are_in_order(lists: [List<Rank>], count: Int) -> Bool {
+// Whether each list rises, and has only the first `count` phrases.
+spec fn are_lists_of_first(lists: [List<Rank>], count: Int) -> Bool {
   lists.size > 0 and every list in lists {
     is_rising(list) and every rank in list { rank < count }
   }
@@ -62,7 +57,7 @@ spec fn has_grown(lists: [List<Rank>], before: [List<Rank>]) -> Bool {
 }
 
 pub type Postings { pub readonly keys: Frozen<List<List<Char>>>, lists: List<List<Rank>> }
-  claim @keys.size < no_phrase and are_in_order(@lists, @keys.size)
+  claim @keys.size < no_phrase and are_lists_of_first(@lists, @keys.size)
   claim every rank: Rank {
     if rank < @keys.size { lists_phrase(@lists, rank, @keys[rank]) }
   }
@@ -84,8 +79,8 @@ pub fn Postings.new(take keys: Frozen<List<List<Char>>>) -> Postings {
 }
 
 fn add_phrase(edit lists: List<List<Rank>>, rank: Rank, key: [Char]) {
-  proved require are_in_order(lists, rank + 1)
-  claim are_in_order(lists, rank + 1) and has_grown(lists, old lists)
+  proved require are_lists_of_first(lists, rank + 1)
+  claim are_lists_of_first(lists, rank + 1) and has_grown(lists, old lists)
   claim lists_phrase(lists, rank, key)
 
   for start in 0..key.size {
@@ -98,8 +93,8 @@ fn add_phrase(edit lists: List<List<Rank>>, rank: Rank, key: [Char]) {
 }
 
 fn add_word(edit lists: List<List<Rank>>, rank: Rank, key: [Char], start: Size) {
-  proved require are_in_order(lists, rank + 1) and start < key.size
-  claim are_in_order(lists, rank + 1) and has_grown(lists, old lists)
+  proved require are_lists_of_first(lists, rank + 1) and start < key.size
+  claim are_lists_of_first(lists, rank + 1) and has_grown(lists, old lists)
   claim lists_word(lists, rank, key, start, key.size)
 
   var hash: u64 = 0

@@ -1,8 +1,9 @@
 // Finds the most popular scattered matches, by going down the phrases a batch at a time. It keeps
 // only its place and what it has found, so it needs no room for saved work, however long it takes.
 import ./phrases { Rank, no_phrase }
-import ./postings { Postings, is_rising }
+import ./postings { Postings }
 import ./ranking { max_matches }
+import ./rising { is_rising }
 import ./scattering { has_words, is_scattered }
 import ./words
 

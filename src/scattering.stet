@@ -1,7 +1,8 @@
 // A scattered match, in which each typed word begins a different word of the phrase.
 part proofs/scattering
 
-import ./marking { are_in_order }
+import ./marking { rise_within }
+import ./rising { is_rising }
 import ./words { is_word_start, words_of }
 
 pub spec fn begins(word: [Char], key: [Char], at: Int) -> Bool {
@@ -118,7 +119,7 @@ pub spec fn is_scattered_marking(marked: [Size], typed: [Char], key: [Char]) -> 
 pub fn positions(typed: [Char], key: [Char]) -> List<Size>? {
   claim if is_scattered(typed, key) { result is not none }
   claim if result is some(marked) {
-    is_scattered_marking(marked, typed, key) and are_in_order(marked, key)
+    is_scattered_marking(marked, typed, key) and rise_within(marked, key)
   }
 
   typed_words = words.split(typed)

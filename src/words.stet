@@ -1,5 +1,6 @@
 // What a word is: a longest run of letters, combining marks and numbers, apart from emoji endings.
 import unicode
+import ./rising { is_rising }
 
 // Unicode calls these combining marks, but they belong to the emoji before them.
 fn is_emoji_ending(c: Char) -> Bool { c is '\u{fe0e}' | '\u{fe0f}' | '\u{20e3}' }
@@ -22,9 +23,7 @@ pub fn starts_at(key: [Char], at: Size) -> Bool {
 // Returns where each word begins, in order.
 pub fn starts(key: [Char]) -> List<Size> {
   claim every at: Size { result.has(at) == is_word_start(key, at) }
-  claim every j in 0..result.size {
-    every i in 0..j { result[i] < result[j] }
-  }
+  claim is_rising(result)
 
   var found = List<Size>()
   for at in 0..key.size {

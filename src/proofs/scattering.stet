@@ -27,10 +27,7 @@ spec fn is_taken(at: Int, done: [Size], places: [Size]) -> Bool {
 spec fn are_free(free: [Size], done: [Size], places: [Size], key: [Char]) -> Bool {
   (every at: Size {
     free.has(at) == (is_word_start(key, at) and not is_taken(at, done, places))
-  })
-    and every j in 0..free.size {
-      every i in 0..j { free[i] < free[j] }
-    }
+  }) and is_rising(free)
 }
 
 spec fn agrees(whole: [Size], done: [Size], places: [Size]) -> Bool {
