@@ -7,19 +7,11 @@ import ./marks
 import ./protocol { Suggestion }
 import ./ranking { Match, is_match }
 import ./scattering
+import ./spans { are_spans_of }
 
 pub type Catalog { pub readonly phrases: List<Text>, pub readonly index: Index }
   // A rank means the same phrase in both.
   claim @index.scope().keys == @phrases.map(phrase => letters.of(phrase))
-
-// Whether the runs are in order, have gaps between them, and cover just the marked places.
-spec fn are_runs_of(runs: [(Size, Size)], marked: [Size]) -> Bool {
-  (every run in runs { run.0 < run.1 })
-    and (every i in 1..runs.size { runs[i - 1].1 < runs[i].0 })
-    and every at: Size {
-      marked.has(at) == any run in runs { run.0 <= at < run.1 }
-    }
-}
 
 spec fn are_marks_of(found: Match, marked: [Size], typed: [Char], key: [Char]) -> Bool {
   match found.way {
@@ -41,7 +33,7 @@ pub spec fn Catalog.shows(self, suggestion: Suggestion, typed: [Char], found: Ma
         seen(typed, found.accents),
         seen(@index.scope().keys[found.rank], found.accents),
       )
-        and are_runs_of(
+        and are_spans_of(
           suggestion.marks,
           letters.sources(suggestion.phrase, @index.scope().keys[found.rank], marked),
         )
@@ -74,7 +66,5 @@ pub fn Catalog.suggestion(self, typed: [Char], found: Match) -> Suggestion {
 
   marked = positions else panic("the search found that this phrase matches in that way")
   characters = letters.sources(phrase, own_letters, marked)
-  runs = marks.runs(characters).map(run => (run.start, run.end))
-  prove are_runs_of(runs, characters)
-  Suggestion { phrase, mistakes: found.mistakes, marks: runs }
+  Suggestion { phrase, mistakes: found.mistakes, marks: spans.of(characters) }
 }

@@ -3,13 +3,9 @@ import ./alignments { Mistakes }
 import ./letters
 import ./marking { is_marking, rise_within }
 import ./readings { fits }
-import ./rising { is_rising }
 import ./spelling { is_within }
 import ./tails { is_inside, is_inside_at }
 import ./words { is_word_start }
-
-// A run of marked letters, from `start` up to but not including `end`.
-pub data Run { start: Size, end: Size }
 
 // Returns the positions in `key` of the typed letters, in rising order, or none if no prefix of its
 // letters from `start` on is within that many mistakes. Swapped letters count as typed. Where a
@@ -109,33 +105,4 @@ fn past_mistake(typed: [Char], key: [Char], at: Size, mistakes: Mistakes) -> Lis
 // A tie goes to the first.
 fn longer(take first: List<Size>?, take second: List<Size>?) -> List<Size>? {
   if (first?.size else -1) >= (second?.size else -1) { first } else { second }
-}
-
-pub spec fn covers(runs: [Run], at: Int) -> Bool {
-  any run in runs { run.start <= at < run.end }
-}
-
-// Joins the positions that are next to each other.
-pub fn runs(positions: [Size]) -> List<Run> {
-  proved require every at in positions { at < Size.max_items() }
-  claim every at: Size { covers(result, at) == positions.has(at) }
-  claim every run in result { run.start < run.end }
-
-  // Rising positions give runs that are in order, with a gap between them.
-  claim if is_rising(positions) {
-    every i in 1..result.size { result[i - 1].end < result[i].start }
-  }
-
-  var joined = List<Run>()
-  for at in positions {
-    invariant every run in joined { run.start < run.end }
-
-    if edit joined.last() is some(run) and run.end == at {
-      run.end += 1
-    } else {
-      joined.push(Run { start: at, end: at + 1 })
-    }
-  }
-
-  joined
 }

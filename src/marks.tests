@@ -1,14 +1,15 @@
 import ./model
+import ./spans
 
 // Puts brackets around the marked letters.
 fn shown(typed: Str, phrase: Str, mistakes: Size) -> Text? {
   key = phrase.char_list()
-  marked = runs(try positions(typed.char_list(), key, mistakes))
+  marked = spans.of(try positions(typed.char_list(), key, mistakes))
   var text = ""
   for at, letter in key {
-    if marked.any(run => run.start == at) { text.push('[') }
+    if marked.any(((start, _)) => start == at) { text.push('[') }
     text.push_char(letter)
-    if marked.any(run => run.end == at + 1) { text.push(']') }
+    if marked.any(((_, end)) => end == at + 1) { text.push(']') }
   }
 
   text

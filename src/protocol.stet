@@ -1,6 +1,7 @@
 // The lines that a front end and the server exchange. README.md describes them.
 import json { Json }
 import ./letters { max_letters }
+import ./spans { Span }
 
 // This leaves room for the longest name and number, and 256 characters that are all escaped.
 pub const max_line_size = 4096
@@ -18,8 +19,8 @@ pub type Refusal = bad_text | too_long | stale | too_many_boxes
 pub type Typed = letters(List<Char>) | unreadable(Refusal)
 pub type Command = ask(Request, Typed) | close(BoxName)
 
-// Each mark is the start and the end of a run of the phrase's code points.
-pub data Suggestion is Json { phrase: Text, mistakes: Int, marks: List<(Size, Size)> }
+// The marks count the phrase's code points, and not its letters.
+pub data Suggestion is Json { phrase: Text, mistakes: Int, marks: List<Span> }
 
 // The line may be unfinished. A CR at its end doesn't count, since that can be part of its ending.
 pub fn is_too_long(line: [u8]) -> Bool { without_cr(line).size > max_line_size }
