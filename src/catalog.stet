@@ -23,19 +23,20 @@ spec fn are_marks_of(found: Match, marked: [Size], typed: [Char], key: [Char]) -
 
 // Whether the suggestion has the match's phrase and mistakes, and marks that phrase for that text.
 pub spec fn Catalog.shows(self, suggestion: Suggestion, typed: [Char], found: Match) -> Bool {
+  keys = @index.scope().keys
   @phrases.get(found.rank) == suggestion.phrase
     and suggestion.mistakes == found.mistakes
-    and found.rank < @index.scope().keys.size
-    and any marked: List<Size> {
+    and found.rank < keys.size
+    and any marked_letters: List<Size> {
       are_marks_of(
         found,
-        marked,
+        marked_letters,
         seen(typed, found.accents),
-        seen(@index.scope().keys[found.rank], found.accents),
+        seen(keys[found.rank], found.accents),
       )
         and are_spans_of(
           suggestion.marks,
-          letters.sources(suggestion.phrase, @index.scope().keys[found.rank], marked),
+          letters.code_points_of(suggestion.phrase, keys[found.rank], marked_letters),
         )
     }
 }
@@ -48,23 +49,28 @@ pub fn Catalog.new(take phrases: List<Text>, any_word: Bool = false) -> Catalog 
   Catalog { phrases, index }
 }
 
-// Spells out a match for `typed`, and marks the characters that its typed letters come from.
+// Spells out a match for `typed`, and marks the code points that its typed letters come from.
 pub fn Catalog.suggestion(self, typed: [Char], found: Match) -> Suggestion {
   proved require is_match(@index.scope(), typed, found)
   claim @shows(result, typed, found)
   claim never panics except ["deep recursion"]
 
   phrase = @phrases[found.rank]
-  text = accents.compared(typed, found.accents)
-  own_letters = letters.of(phrase)
-  key = accents.compared(own_letters, found.accents)
-  positions = match found.way {
-    :start => marks.positions(text, key, found.mistakes)
-    :inside => marks.inside_positions(text, key, found.mistakes)
-    :scattered => scattering.positions(text, key)
-  }
+  key = letters.of(phrase)
+  marked_letters = mark_letters(found, typed, key)
+    else panic("the search found that this phrase matches in that way")
+  marked_code_points = letters.code_points_of(phrase, key, marked_letters)
+  Suggestion { phrase, mistakes: found.mistakes, marks: spans.of(marked_code_points) }
+}
 
-  marked = positions else panic("the search found that this phrase matches in that way")
-  characters = letters.sources(phrase, own_letters, marked)
-  Suggestion { phrase, mistakes: found.mistakes, marks: spans.of(characters) }
+// Returns the positions of the key's letters that were typed. The text and the key both come with
+// their accents, and lose them here if the match ignored them.
+fn mark_letters(found: Match, typed: [Char], key: [Char]) -> List<Size>? {
+  compared_text = accents.compared(typed, found.accents)
+  compared_key = accents.compared(key, found.accents)
+  match found.way {
+    :start => marks.positions(compared_text, compared_key, found.mistakes)
+    :inside => marks.inside_positions(compared_text, compared_key, found.mistakes)
+    :scattered => scattering.positions(compared_text, compared_key)
+  }
 }

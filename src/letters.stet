@@ -65,21 +65,21 @@ fn owners_of_parts(characters: [Char]) -> List<Size> {
   parts.map(((_, owner)) => owner)
 }
 
-// Returns the places of the text's characters that its letters at `places` come from. `letters`
-// is `of(text)`, which the caller has already.
-pub fn sources(text: Str, letters: [Char], places: [Size]) -> List<Size> {
-  claim if letters == folded(text) { result == places }
-  claim if is_rising(places) { is_rising(result) }
-  claim every at in result { places.has(at) or at < folded(text).size }
+// Returns the positions of the code points that the text's marked letters come from. `letters` is
+// `of(text)`, which the caller has already.
+pub fn code_points_of(text: Str, letters: [Char], marked_letters: [Size]) -> List<Size> {
+  claim if letters == folded(text) { result == marked_letters }
+  claim if is_rising(marked_letters) { is_rising(result) }
+  claim every at in result { marked_letters.has(at) or at < folded(text).size }
 
-  characters = folded(text)
-  if letters == characters { return copy places }
+  code_points = folded(text)
+  if letters == code_points { return copy marked_letters }
 
   // The text and its letters have the same parts. Composing moves some, but never past one of the
   // same, so they line up once they're sorted.
-  is_wanted = owners_of_parts(letters).map(letter => places.has(letter))
+  is_wanted = owners_of_parts(letters).map(letter => marked_letters.has(letter))
   var found = List<Size>()
-  for i, at in owners_of_parts(characters) {
+  for i, at in owners_of_parts(code_points) {
     if is_wanted.get(i) == true { found.push(at) }
   }
 

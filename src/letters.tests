@@ -67,8 +67,8 @@ test "in all of Unicode, each of a character's letters comes from it, and from n
     letter = Char.of(u32(code)) else continue
     text = "e\u{301} {letter} e"
     letters = of(text)
-    for at in 2..letters.size - 2 { expect sources(text, letters, [at]) == [3] }
-    expect sources(text, letters, [0, letters.size - 1]) == [0, 1, 5]
+    for at in 2..letters.size - 2 { expect code_points_of(text, letters, [at]) == [3] }
+    expect code_points_of(text, letters, [0, letters.size - 1]) == [0, 1, 5]
   }
 }
 
