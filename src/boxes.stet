@@ -191,7 +191,7 @@ pub fn Boxes.close(edit self, name: BoxName) {
 }
 
 // Takes a step for the first box in line. Returns its answer if that finished its search.
-pub fn Boxes.step(edit self, memory: Memory = :ample, input: Input = :open) -> Answer? {
+pub fn Boxes.step(edit self, memory: Memory, input: Input) -> Answer? {
   require @has_work()
   spec before = old self
   spec first = before.line.items()[0]

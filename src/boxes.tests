@@ -27,7 +27,7 @@ fn Boxes.finish(edit self, memory: Memory = :ample, input: Input = :open) -> Lis
 test "a newer request replaces one that's partway through, even if it's short of room" {
   var boxes = new_boxes(each(usual_room, Room { own: 2, spare: 0 }))
   expect boxes.enter("a", 1, "abcab") is none
-  expect boxes.step() is none
+  expect boxes.step(:ample, :open) is none
   expect boxes.enter("a", 2, "abcabc") is none
   expect boxes.finish() == ["a 2"]
 }
@@ -60,7 +60,7 @@ test "a box that's retyped at every turn doesn't take another's turns" {
   _ = boxes.enter("calm", 1, "a")  // This takes three steps.
   for turn in 1..=5 {
     _ = boxes.enter("busy", turn, "abcabcabc")
-    expect boxes.step()?.request.box == if turn == 5 { some("calm") } else { none }
+    expect boxes.step(:ample, :open)?.request.box == if turn == 5 { some("calm") } else { none }
   }
 }
 
@@ -68,7 +68,7 @@ test "a box that's partway through its turn can't keep it by typing" {
   var boxes = new_boxes(Room { own: 2, spare: 0 })
   _ = boxes.enter("busy", 1, "abcabcabc")
   _ = boxes.enter("calm", 1, "a")
-  expect boxes.step() is none and boxes.is_mid_turn
+  expect boxes.step(:ample, :open) is none and boxes.is_mid_turn
   _ = boxes.enter("busy", 2, "abcabcabca")
   expect boxes.finish() == ["calm 1", "busy 2"]
 }
@@ -108,7 +108,7 @@ test "every box keeps the work that fits its own room, whatever the others have 
   memory = each(Memory.ample, Memory.low)
   for box in ["a", "b", "c"] { _ = boxes.enter(box, 1, "abcabc") }
   _ = boxes.enter("small", 1, "ab")  // This has a cell of one spot for each of its three prefixes.
-  while boxes.has_work() { _ = boxes.step(memory) }
+  while boxes.has_work() { _ = boxes.step(memory, :open) }
   expect boxes.saved("small") == 12
 }
 
@@ -117,7 +117,7 @@ test "while it may not borrow, a box gives back what it had" {
   _ = boxes.enter("a", 1, "abcabc")
   expect boxes.finish() == ["a 1"] and boxes.lent > 0
   _ = boxes.enter("a", 2, "abcabca")
-  while boxes.has_work() { _ = boxes.step(:low) }
+  while boxes.has_work() { _ = boxes.step(:low, :open) }
   expect boxes.lent == 0
 }
 
@@ -139,10 +139,10 @@ test "a long scan takes turns and can be replaced, however little room there is"
   memory = each(Memory.all)
   var boxes = boxes_with_long_scans(each(usual_room, Room { own: 2, spare: 0 }))
   _ = boxes.enter("slow", 1, "red blue")
-  while not boxes.open["slow"].search.is_scanning() { _ = boxes.step(memory) }
+  while not boxes.open["slow"].search.is_scanning() { _ = boxes.step(memory, :open) }
 
   _ = boxes.enter("quick", 1, "")
-  while boxes.step(memory) is none {
+  while boxes.step(memory, :open) is none {
     expect boxes.line[0] == "quick" or boxes.saved("slow") <= boxes.room.own
   }
 

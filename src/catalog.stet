@@ -42,7 +42,7 @@ pub spec fn Catalog.shows(self, suggestion: Suggestion, typed: [Char], found: Ma
 }
 
 // `phrases` is in order of rank.
-pub fn Catalog.new(take phrases: List<Text>, any_word: Bool = false) -> Catalog {
+pub fn Catalog.new(take phrases: List<Text>, any_word: Bool) -> Catalog {
   claim result.phrases == old phrases and result.index.scope().any_word == any_word
 
   index = Index.new(phrases.map(phrase => letters.of(phrase)), any_word)

@@ -40,7 +40,7 @@ pub type Index {
 pub spec fn Index.scope(self) -> Scope { @exact.scope() }
 
 // `keys` has each phrase's letters, by rank.
-pub fn Index.new(take keys: List<List<Char>>, any_word: Bool = false) -> Index {
+pub fn Index.new(take keys: List<List<Char>>, any_word: Bool) -> Index {
   claim result.scope() == Scope { keys: old keys, any_word }
 
   if not keys.any(key => accents.are_in(key)) {

@@ -15,4 +15,4 @@ test "phrases that differ in an accent keep their own ranks, with it and without
   expect index.plain.first_two('é').is_empty() and index.plain.first_two('e') == [0, 1]
 }
 
-expect not Index.new(["gießen", "йорк"].map(key => key.char_list())).has_accents
+expect not Index.new(["gießen", "йорк"].map(key => key.char_list()), any_word: false).has_accents

@@ -18,10 +18,15 @@ fn fresh(index: Index, typed: [Char]) -> List<(Int, Int)> {
   search.finish()
 }
 
-// The phrases are given by rank. Each result is a phrase and its number of mistakes.
+// The phrases are given by rank.
+fn new_search(phrases: [Str], typed: Str, any_word: Bool = false) -> Search {
+  Search.new(Index.new(phrases.map(phrase => phrase.char_list()), any_word), typed.char_list())
+}
+
+// Each result is a phrase and its number of mistakes.
 fn suggest(phrases: [Str], typed: Str) -> List<Text> {
-  index = Index.new(phrases.map(phrase => phrase.char_list()))
-  fresh(index, typed.char_list()).map(((mistakes, rank)) => "{phrases[rank]} {mistakes}")
+  var search = new_search(phrases, typed)
+  search.finish().map(((mistakes, rank)) => "{phrases[rank]} {mistakes}")
 }
 
 test "a wrong, missing, extra or swapped letter is one mistake, wherever it is" {
@@ -66,7 +71,7 @@ test "every short text agrees with the model, on sparse lists and on dense ones"
   var keys = model.all_words("abc", 7), rng = random.new(1)
   rng.shuffle(edit keys)
   keys.truncate(each(4, 15, 60))
-  index = Index.new(keys)
+  index = Index.new(keys, any_word: false)
   for typed in model.all_words("abc", 7) { expect fresh(index, typed) == model.best(keys, typed) }
 }
 
@@ -215,7 +220,7 @@ const empty_cells = 3 * 8 * 3
 // Returns a finished search that has kept at most `room` spots. Its first cells have hundreds.
 fn crowded_search(room: Size) -> (List<List<Char>>, Search) {
   keys = model.all_words("abcdefghij", 2).map(start => start + "xy".char_list() + start + start)
-  var search = Search.new(Index.new(keys), "xyabwbc".char_list())
+  var search = Search.new(Index.new(keys, any_word: false), "xyabwbc".char_list())
   while not search.is_done() { search.take_turn(room) }
   (keys, search)
 }
@@ -249,7 +254,7 @@ fn Search.count_steps(edit self, typed: Str) -> Int {
 
 // For each number of mistakes, a search takes a step for each new cell, and one to rank.
 test "a keystroke pays only for its own letter, and a backspace for none" {
-  var search = Search.new(Index.new(["international".char_list()]), [])
+  var search = new_search(["international"], "")
   expect search.count_steps("intrenatio") == 3 * (11 + 1)
   expect search.count_steps("intrenation") == 3 * (1 + 1)
   expect search.count_steps("intrenati") == 3
@@ -257,7 +262,7 @@ test "a keystroke pays only for its own letter, and a backspace for none" {
 
 // There are six rows of cells, seven grades to rank, and one step to scan.
 test "with any word, a keystroke still pays only for its own letter" {
-  var search = Search.new(Index.new(["the international".char_list()], any_word: true), [])
+  var search = new_search(["the international"], "", any_word: true)
   expect search.count_steps("intrenatio") == 6 * 11 + 7 + 1
   expect search.count_steps("intrenation") == 6 + 7
   expect search.count_steps("intrenati") == 7 + 1
@@ -265,20 +270,16 @@ test "with any word, a keystroke still pays only for its own letter" {
 
 // The exact matches add a row of cells, and a grade to rank.
 test "with accents, a keystroke still pays only for its own letter" {
-  var search = Search.new(Index.new(["intérnational".char_list()]), [])
+  var search = new_search(["intérnational"], "")
   expect search.count_steps("intrenatio") == 4 * (11 + 1)
   expect search.count_steps("intrenatioñ") == 4 * (1 + 1)
   expect search.count_steps("intrenati") == 4
 }
 
 test "the work of a search that was cut short is reused too" {
-  var search = Search.new(Index.new(["international".char_list()]), "intrenatio".char_list())
+  var search = new_search(["international"], "intrenatio")
   for _ in 0..8 { search.step() }
   expect search.count_steps("intrenation") == 3 * (12 + 1) - 8
-}
-
-fn new_search(phrases: [Str], typed: Str) -> Search {
-  Search.new(Index.new(phrases.map(phrase => phrase.char_list())), typed.char_list())
 }
 
 // Returns the best rank that the stage's finder has, and the number of steps that it took.

@@ -75,7 +75,7 @@ pub fn Session.is_mid_turn(self) -> Bool { @boxes.is_mid_turn }
 
 pub fn Session.is_idle(self) -> Bool { not @has_work() and @output.is_empty() }
 
-pub fn Session.step(edit self, memory: Memory = :ample, input: Input = :open) {
+pub fn Session.step(edit self, memory: Memory, input: Input) {
   require @has_work()
 
   // A panic would end every box on the connection. No recursion goes deeper than a phrase is long.

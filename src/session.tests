@@ -6,7 +6,7 @@ import ./protocol { max_line_size }
 
 // Feeds `bytes` to a session in pieces, as a connection would, and then finishes the searches.
 fn replies(bytes: [u8], piece_size: Size) -> List<Text> {
-  catalog = Catalog.new(["pear"])
+  catalog = Catalog.new(["pear"], any_word: false)
   var session = Session.new(catalog), buffer = List<u8>()
   for piece in bytes.chunks(piece_size) {
     buffer.extend(piece)
@@ -14,7 +14,7 @@ fn replies(bytes: [u8], piece_size: Size) -> List<Text> {
     expect buffer.size <= max_line_size + Int(buffer.ends_with("\r"))
   }
 
-  while session.has_work() { session.step() }
+  while session.has_work() { session.step(:ample, :open) }
   session.take_output().lines().map(line => copy line)
 }
 
@@ -77,7 +77,7 @@ test "with any word, each keystroke is shown the best matches' marks, whatever c
   var session = Session.new(catalog)
   for number, typed in model.all_words(in_text, 6).sorted() {
     _ = session.receive("ask a {number} \"{typed.map(letter => "{letter}").join("")}\"\n")
-    while session.has_work() { session.step() }
+    while session.has_work() { session.step(:ample, :open) }
     reply = session.take_output()
     shown = json.decode<List<Suggestion>>(reply.trim_prefix("suggest a {number} "))
     expected = model.best(keys, typed, any_word: true)
