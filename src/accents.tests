@@ -17,7 +17,7 @@ test plain_text {
 
 expect are_in("zürich".char_list()) and not are_in("gießen".char_list()) and not are_in([])
 
-// The ticket's definition.
+// The letter that this is an accented form of, as README.md defines that under Accents.
 fn base_of(letter: Char) -> Char? {
   if "łøđıŁØĐ".char_list().find(letter) is some(at) { return "lodilod".char_list()[at] }
   parts = unicode.nfd("{letter}").char_list()

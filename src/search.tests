@@ -136,16 +136,23 @@ test "after any edits, each cut short at any step, the list is that of a fresh s
   }
 }
 
-test "with little room, and any edits, a search stays within it and finds the same list" (
-  words: List<List<Letter>>,
-  changes: List<(Edit, u8, u8)>,
+fn with_c_as(letter: Char, text: [Char]) -> List<Char> {
+  text.map(other => if other == 'c' { letter } else { other })
+}
+
+// Each change is an edit, a number of turns to take after it, and the room for those. The generated
+// letter c stands for `in_list` in the list, and for `in_text` in the text.
+fn check_little_room(
+  words: [List<Letter>],
+  changes: [(Edit, u8, u8)],
+  in_list: Char,
+  in_text: Char,
 ) {
-  set_time_limit(120s)
   any_word = each(false, true)
-  keys = model.distinct_keys(words)
+  keys = model.distinct_keys(words).map(key => with_c_as(in_list, key))
   var typed = List<Char>(), search = Search.new(Index.new(keys, any_word), [])
   for (change, turns, room) in changes {
-    typed = edited(typed, change)
+    typed = with_c_as(in_text, edited(typed, change))
     search.retype(typed)
     for _ in 0..turns % 32 {
       if search.is_done() { break }
@@ -156,6 +163,23 @@ test "with little room, and any edits, a search stays within it and finds the sa
     var finished = copy search
     expect finished.finish() == model.best(keys, typed, any_word)
   }
+}
+
+test "with little room, and any edits, a search stays within it and finds the same list" (
+  words: List<List<Letter>>,
+  changes: List<(Edit, u8, u8)>,
+) {
+  set_time_limit(120s)
+  check_little_room(words, changes, in_list: 'c', in_text: 'c')
+}
+
+test "as accents come and go, with little room and any edits, a search finds the model's list" (
+  words: List<List<Letter>>,
+  changes: List<(Edit, u8, u8)>,
+) {
+  set_time_limit(120s)
+  (in_list, in_text) = each(('c', 'á'), ('á', 'á'), ('á', 'à'))
+  check_little_room(words, changes, in_list, in_text)
 }
 
 test "an exact match is never left out for accents, nor an accent's match for a mistake" {
@@ -184,33 +208,6 @@ test "with accents in the list, the text or both, every short text agrees with t
     search.retype(typed)
     expected = model.best(keys, typed, any_word)
     expect search.finish() == expected and fresh(index, typed) == expected
-  }
-}
-
-fn with_c_as(letter: Char, text: [Char]) -> List<Char> {
-  text.map(other => if other == 'c' { letter } else { other })
-}
-
-test "as accents come and go, with little room and any edits, a search finds the model's list" (
-  words: List<List<Letter>>,
-  changes: List<(Edit, u8, u8)>,
-) {
-  set_time_limit(120s)
-  any_word = each(false, true)
-  (in_list, in_text) = each(('c', 'á'), ('á', 'á'), ('á', 'à'))
-  keys = model.distinct_keys(words).map(key => with_c_as(in_list, key))
-  var typed = List<Char>(), search = Search.new(Index.new(keys, any_word), [])
-  for (change, turns, room) in changes {
-    typed = with_c_as(in_text, edited(typed, change))
-    search.retype(typed)
-    for _ in 0..turns % 32 {
-      if search.is_done() { break }
-      search.take_turn(room)
-      expect search.saved_size() <= room
-    }
-
-    var finished = copy search
-    expect finished.finish() == model.best(keys, typed, any_word)
   }
 }
 
