@@ -2,19 +2,14 @@
 import net
 import random
 import ./support/front_end { ask, connect, with_server }
+import ./support/texts { backward, random_vocabulary }
 
 const max_boxes = 2000
-
-fn random_word(edit rng: random.Rng, size: Size) -> Text {
-  var word = ""
-  for _ in 0..size { word.push_char(Char(u8(Int('a') + rng.below(26)))) }
-  word
-}
 
 // Each phrase has three words. The first is "cafe" in a third of them, "café" in a third, and "bar"
 // in the rest.
 fn phrases_of(edit rng: random.Rng) -> List<Text> {
-  vocabulary = List.filled_by(50_000, i => random_word(edit rng, 4 + i % 5))
+  vocabulary = random_vocabulary(edit rng)
   List.filled_by(1_000_000, i => {
     var phrase: Text = ["cafe", "café", "bar"][i % 3]
     for _ in 0..2 { phrase += " " + vocabulary[rng.below(vocabulary.size)] }
@@ -62,11 +57,7 @@ fn main() {
     check_typing(port, wanted, phrase => phrase.replace("é", "e"))
     check_typing(port, wanted, phrase => phrase.replace("é", "è").replace("o", "ø"))
     check_typing(port, wanted, phrase => phrase[phrase.find_or_end(' ') + 1..].replace("a", "ã"))
-    check_typing(
-      port,
-      wanted,
-      phrase => phrase.replace("é", "e").words().list().reversed().join(" "),
-    )
+    check_typing(port, wanted, phrase => backward(phrase.replace("é", "e")))
     check_wrong_accent(port)
   })
 }

@@ -2,26 +2,19 @@
 import net
 import random
 import ./support/front_end { ask, connect, with_server }
+import ./support/texts { backward, latin, random_vocabulary, random_word }
 
 const max_boxes = 2000
 
-fn random_word(edit rng: random.Rng, size: Size) -> Text {
-  var word = ""
-  for _ in 0..size { word.push_char(Char(u8(Int('a') + rng.below(26)))) }
-  word
-}
-
 // Each phrase has two to four words. The first is "1st" in half of them, and "2nd" in the rest.
 fn short_phrases(edit rng: random.Rng) -> List<Text> {
-  vocabulary = List.filled_by(50_000, i => random_word(edit rng, 4 + i % 5))
+  vocabulary = random_vocabulary(edit rng)
   List.filled_by(1_000_000, i => {
     var phrase = if i % 2 == 0 { "1st" } else { "2nd" }
     for _ in 0..rng.between(1, 3) { phrase += " " + vocabulary[rng.below(vocabulary.size)] }
     phrase
   })
 }
-
-fn backward(phrase: Str) -> Text { phrase.words().list().reversed().join(" ") }
 
 // Each text is typed a letter at a time, and has to find its phrase just as a new box does.
 fn check_typing(port: net.Port, phrases: [Text], retold: fn(Str) -> Text) {
@@ -60,7 +53,10 @@ fn check_replacing(port: net.Port) {
 
 // Each has 128 words. A node for each letter of each of their tails would take over a gigabyte.
 fn longest_phrases(edit rng: random.Rng) -> List<Text> {
-  List.filled_by(5000, _ => List.filled_by(128, _ => random_word(edit rng, 1)).join(" ") + ".")
+  List.filled_by(
+    5000,
+    _ => List.filled_by(128, _ => random_word(edit rng, 1, latin)).join(" ") + ".",
+  )
 }
 
 fn main() {

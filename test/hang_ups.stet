@@ -3,24 +3,16 @@ import net
 import random
 import tasks
 import ./support/front_end { FrontEnd, Reply, ask, connect, with_server }
+import ./support/texts { chinese, random_word }
 
 const memory_limit: Setting = "320M"
 const admitted = 10
 const max_boxes = 2000
 
-fn random_word(edit rng: random.Rng) -> Text {
-  var word = ""
-  for _ in 0..4 {
-    word.push_char(Char.of(u32(Int('一') + rng.below(5000))) else panic("not a letter"))
-  }
-
-  word
-}
-
 // A search for a whole one of these takes about 10 ms.
 fn costly_phrases() -> List<Text> {
   var rng = random.new(7)
-  List.filled_by(100_000, _ => "{random_word(edit rng)} {random_word(edit rng)}")
+  List.filled_by(100_000, _ => List.filled_by(2, _ => random_word(edit rng, 4, chinese)).join(" "))
 }
 
 fn ask_for_each(phrases: [Text]) -> Text {

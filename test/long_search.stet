@@ -3,13 +3,12 @@
 import net
 import tasks
 import ./support/front_end { ask, connect, with_server }
-
-fn letter(index: Int) -> Char { Char.of(u32(Int('一') + index)) else panic("not a letter") }
+import ./support/texts { chinese }
 
 fn phrases(alphabet_size: Size, ending: Str) -> List<Text> {
   List.filled_by(
     alphabet_size * alphabet_size,
-    i => "{letter(i / alphabet_size)}{letter(i % alphabet_size)}{ending}",
+    i => "{chinese[i / alphabet_size]}{chinese[i % alphabet_size]}{ending}",
   )
 }
 

@@ -4,19 +4,18 @@ import net
 import random
 import tasks
 import ./support/front_end { ask, connect, launch }
+import ./support/texts { latin, random_word }
 
 const max_boxes = 2000
-const alphabet: List<Char> = "abcdefghijklmnopqrstuvwxyzé".char_list()
+const alphabet: List<Char> = latin + ['é']
 
-fn random_word(edit rng: random.Rng) -> Text {
-  var word = ""
-  for _ in 0..rng.between(3, 9) { word.push_char(alphabet[rng.below(alphabet.size)]) }
-  word
-}
+fn random_phrase(edit rng: random.Rng) -> Text {
+  words = List.filled_by(3, _ => {
+    size = rng.between(3, 9)
+    random_word(edit rng, Size(size), alphabet)
+  })
 
-fn random_phrases(count: Size) -> List<Text> {
-  var rng = random.new(6)
-  List.filled_by(count, _ => List.filled_by(3, _ => random_word(edit rng)).join(" "))
+  words.join(" ")
 }
 
 fn check_busy_connection(port: net.Port, phrases: [Text]) {
@@ -60,7 +59,8 @@ fn check_limits(phrases: [Text], any_word: Bool) {
 }
 
 fn main() {
-  phrases = random_phrases(100_000)
+  var rng = random.new(6)
+  phrases = List.filled_by(100_000, _ => random_phrase(edit rng))
   check_limits(phrases[..30_000], any_word: true)
   check_limits(phrases, any_word: false)
 

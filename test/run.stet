@@ -4,23 +4,13 @@
 import net
 import random
 import ./support/front_end { FrontEnd, Reply, ask, connect, with_server }
+import ./support/texts { chinese, latin, random_word }
 
 const max_boxes = 2000
 
-fn random_phrases(count: Size, size: Size, first_letter: Char, alphabet_size: Int) -> List<Text> {
-  var rng = random.new(2), phrases = List<Text>()
-  for _ in 0..count {
-    var phrase = ""
-    for _ in 0..size {
-      phrase.push_char(
-        Char.of(u32(Int(first_letter) + rng.below(alphabet_size))) else panic("not a letter")
-      )
-    }
-
-    phrases.push(phrase)
-  }
-
-  phrases
+fn random_phrases(count: Size, size: Size, alphabet: [Char]) -> List<Text> {
+  var rng = random.new(2)
+  List.filled_by(count, _ => random_word(edit rng, size, alphabet))
 }
 
 // Every box types its phrase with the first two letters swapped, and nobody waits for a reply.
@@ -92,13 +82,13 @@ fn start_slow_searches(port: net.Port, slow_text: Str, count: Size) -> FrontEnd 
 
 fn main() {
   stem = "z".repeat(255)
-  ordinary = random_phrases(1_000_000, 12, 'a', 26)
+  ordinary = random_phrases(1_000_000, 12, latin)
   with_server(ordinary + ["a", "b", "c", "d", "e"].map(last => stem + last), "4G", port => {
     check_typing(port, ordinary[..max_boxes])
     check_largest(port, stem + "z")
   })
 
-  wide = random_phrases(500_000, 6, '一', 5000)
+  wide = random_phrases(500_000, 6, chinese)
   slow_text = wide[0] + "x".repeat(20)
   var interrupted = with_server(wide, "4G", port => {
     check_replacing(port, slow_text)

@@ -1,15 +1,12 @@
 // Many costly searches at once. Unless it's limited, each one's saved work comes to megabytes.
 import random
 import ./front_end { ask, connect, with_server }
-
-const alphabet_size = 5000
-
-fn letter(index: Int) -> Char { Char.of(u32(Int('一') + index)) else panic("not a letter") }
+import ./texts { chinese, random_word }
 
 // The letters are drawn with weights 1/1, 1/2, 1/3 and so on, much as in real Chinese text.
 fn skewed_phrases(edit rng: random.Rng) -> List<Text> {
   var totals = List<F64>(), total = 0.0, phrases = List<Text>()
-  for place in 1..=alphabet_size {
+  for place in 1..=chinese.size {
     total += 1.0 / F64(place)
     totals.push(total)
   }
@@ -18,7 +15,7 @@ fn skewed_phrases(edit rng: random.Rng) -> List<Text> {
     var phrase = ""
     for _ in 0..rng.between(3, 10) {
       drawn = rng.float() * total
-      phrase.push_char(letter(totals.partition_point(sum => sum < drawn)))
+      phrase.push_char(chinese[totals.partition_point(sum => sum < drawn)])
     }
 
     phrases.push(phrase)
@@ -27,20 +24,15 @@ fn skewed_phrases(edit rng: random.Rng) -> List<Text> {
   phrases
 }
 
-fn drawn_letters(edit rng: random.Rng, count: Size, first: Int, last: Int) -> Text {
-  var text = ""
-  for _ in 0..count { text.push_char(letter(rng.between(first, last))) }
-  text
-}
-
 // Each box asks for four of the commonest letters and then four rare ones, and has to be given a
 // phrase that differs in the first two. Only its largest cells lead there.
 pub fn check_crowd(front_ends: Size, boxes: Size, memory_limit: Setting) {
   var rng = random.new(3), phrases = skewed_phrases(edit rng), texts = List<Text>()
   var wanted = List<Text>()
+  (common, rare) = (chinese[..4], chinese[4000..])
   for _ in 0..boxes {
-    ending = drawn_letters(edit rng, 2, 0, 3) + drawn_letters(edit rng, 4, 4000, alphabet_size - 1)
-    texts.push(drawn_letters(edit rng, 2, 0, 3) + ending)
+    ending = random_word(edit rng, 2, common) + random_word(edit rng, 4, rare)
+    texts.push(random_word(edit rng, 2, common) + ending)
     wanted.push("xy{ending}z")
   }
 
