@@ -1,10 +1,9 @@
 // Tries a million phrases, of which a third have accents.
 import net
 import random
-import ./support/front_end { ask, connect, with_server }
+import ./support/checks { check_typing }
+import ./support/front_end { ask, connect, max_boxes, with_server }
 import ./support/texts { backward, random_vocabulary }
-
-const max_boxes = 2000
 
 // Each phrase has three words. The first is "cafe" in a third of them, "café" in a third, and "bar"
 // in the rest.
@@ -15,25 +14,6 @@ fn phrases_of(edit rng: random.Rng) -> List<Text> {
     for _ in 0..2 { phrase += " " + vocabulary[rng.below(vocabulary.size)] }
     phrase
   })
-}
-
-// Each text is typed a letter at a time, and has to find its phrase, with no mistakes, just
-// as a new box does.
-fn check_typing(port: net.Port, phrases: [Text], retold: fn(Str) -> Text) {
-  var front = connect(port), number = 0
-  for i, phrase in phrases {
-    var text = "", last = ""
-    for letter in retold(phrase).chars {
-      text.push_char(letter)
-      number += 1
-      front.socket.add(ask("typing", number, text))
-      last = front.reply().suggestions
-    }
-
-    front.socket.add(ask("{i}", 1, text))
-    if last != front.reply().suggestions { panic("the last reply isn't that of a fresh search") }
-    if not last.contains("\"{phrase}\",\"mistakes\":0") { panic("an accent cost a mistake") }
-  }
 }
 
 // No phrase has exactly this text, and two thirds of them have it with another accent or none.
@@ -54,10 +34,15 @@ fn main() {
   phrases = phrases_of(edit rng)
   with_server(phrases, "4G", any_word: true, port => {
     wanted = phrases[..600]
-    check_typing(port, wanted, phrase => phrase.replace("é", "e"))
-    check_typing(port, wanted, phrase => phrase.replace("é", "è").replace("o", "ø"))
-    check_typing(port, wanted, phrase => phrase[phrase.find_or_end(' ') + 1..].replace("a", "ã"))
-    check_typing(port, wanted, phrase => backward(phrase.replace("é", "e")))
+    check_typing(port, wanted, mistakes: 0, phrase => phrase.replace("é", "e"))
+    check_typing(port, wanted, mistakes: 0, phrase => phrase.replace("é", "è").replace("o", "ø"))
+    check_typing(
+      port,
+      wanted,
+      mistakes: 0,
+      phrase => phrase[phrase.find_or_end(' ') + 1..].replace("a", "ã"),
+    )
+    check_typing(port, wanted, mistakes: 0, phrase => backward(phrase.replace("é", "e")))
     check_wrong_accent(port)
   })
 }

@@ -1,16 +1,14 @@
 // As many front ends as the server admits, each with as many boxes as it may have, and each box
 // with the longest text. The searches are cheap, but there's no memory to keep them all.
-import ./support/front_end { ask, connect, with_server }
+import ./support/front_end { admitted_with, ask, connect, max_boxes, with_server }
 
 const memory_limit: Setting = "600M"
-const admitted = 18
-const max_boxes = 2000
 
 // Every phrase is the stem and one more letter, so it's one mistake from what's typed.
 fn check_full_house(stem: Str, any_word: Bool) {
   phrases = ["a", "b", "c", "d", "e"].map(last => stem + last)
   with_server(phrases, memory_limit, any_word: any_word, port => {
-    var fronts = List.filled_by(admitted, _ => connect(port))
+    var fronts = List.filled_by(admitted_with(memory_limit), _ => connect(port))
     for edit front in fronts {
       for i in 0..max_boxes { front.socket.add(ask(i.zero_pad(64), 1, stem + "z")) }
       for _ in 0..max_boxes {

@@ -2,12 +2,10 @@
 import net
 import random
 import tasks
-import ./support/front_end { FrontEnd, Reply, ask, connect, with_server }
+import ./support/front_end { FrontEnd, Reply, admitted_with, ask, connect, max_boxes, with_server }
 import ./support/texts { chinese, random_word }
 
 const memory_limit: Setting = "320M"
-const admitted = 10
-const max_boxes = 2000
 
 // A search for a whole one of these takes about 10 ms.
 fn costly_phrases() -> List<Text> {
@@ -69,7 +67,7 @@ fn say_goodbye(edit front: FrontEnd, parting: Parting) {
 
 // Each of these is in the server within five seconds of the one before, and then it's full.
 fn fill_server(port: net.Port) -> List<FrontEnd> {
-  fronts = List.filled_by(admitted, _ => newcomer(port))
+  fronts = List.filled_by(admitted_with(memory_limit), _ => newcomer(port))
   if try_to_join(port) is not none { panic("the server isn't full") }
   fronts
 }

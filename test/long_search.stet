@@ -2,8 +2,10 @@
 // then a run of a's, so a text of a's is two mistakes away from all of them to its end.
 import net
 import tasks
-import ./support/front_end { ask, connect, with_server }
+import ./support/front_end { admitted_with, ask, connect, with_server }
 import ./support/texts { chinese }
+
+const tight_limit: Setting = "600M"
 
 fn phrases(alphabet_size: Size, ending: Str) -> List<Text> {
   List.filled_by(
@@ -29,7 +31,7 @@ fn check_replacing(port: net.Port, text: Str) {
 
 // There's memory for a few of these searches at a time, and not for one on every connection.
 fn check_all_at_once(port: net.Port, text: Str) {
-  var fronts = List.filled_by(18, _ => connect(port))
+  var fronts = List.filled_by(admitted_with(tight_limit), _ => connect(port))
 
   // New clients' heavy work is run one at a time, so these are in use for a while first.
   for number in 0..12 {
@@ -48,7 +50,7 @@ fn check_all_at_once(port: net.Port, text: Str) {
 
 fn main() {
   short = "a".repeat(16)
-  with_server(phrases(700, short), "600M", port => check_all_at_once(port, short))
+  with_server(phrases(700, short), tight_limit, port => check_all_at_once(port, short))
 
   long = "a".repeat(254)
   with_server(phrases(350, long), "4G", port => check_replacing(port, long))

@@ -3,10 +3,9 @@ import io
 import net
 import random
 import tasks
-import ./support/front_end { ask, connect, launch }
+import ./support/front_end { ask, connect, launch, max_boxes }
 import ./support/texts { latin, random_word }
 
-const max_boxes = 2000
 const alphabet: List<Char> = latin + ['é']
 
 fn random_phrase(edit rng: random.Rng) -> Text {

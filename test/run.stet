@@ -3,10 +3,9 @@
 // This starts in an empty folder, with the program's path in PROGRAM and a free port in PORT.
 import net
 import random
-import ./support/front_end { FrontEnd, Reply, ask, connect, with_server }
+import ./support/checks { check_replaced_searches_stop, max_slow_searches, start_slow_searches }
+import ./support/front_end { Reply, ask, connect, max_boxes, with_server }
 import ./support/texts { chinese, latin, random_word }
-
-const max_boxes = 2000
 
 fn random_phrases(count: Size, size: Size, alphabet: [Char]) -> List<Text> {
   var rng = random.new(2)
@@ -14,7 +13,7 @@ fn random_phrases(count: Size, size: Size, alphabet: [Char]) -> List<Text> {
 }
 
 // Every box types its phrase with the first two letters swapped, and nobody waits for a reply.
-fn check_typing(port: net.Port, phrases: [Text]) {
+fn check_typing_at_once(port: net.Port, phrases: [Text]) {
   texts = phrases.map(phrase => "{phrase[1..2]}{phrase[..1]}{phrase[2..]}")
   size = texts[0].size
   var front = connect(port)
@@ -58,33 +57,19 @@ fn check_largest(port: net.Port, longest: Str) {
 
 // With thousands of different letters, these searches would take many seconds together.
 fn check_replacing(port: net.Port, slow_text: Str) {
-  var front = start_slow_searches(port, slow_text, max_boxes - 1)
+  var front = start_slow_searches(port, max_slow_searches, slow_text, quick_text: "")
   var other = connect(port)
   other.socket.add(ask("0", 7, ""))
   if other.reply().number != 7 { panic("another front end got the wrong reply") }
 
-  // All but one are now replaced partway through.
-  for i in 1..max_boxes - 1 { front.socket.add(ask("{i}", 2, "x")) }
-  for _ in 0..max_boxes - 1 {
-    reply = front.reply()
-    if reply.number != (if reply.box == "0" { 1 } else { 2 }) { panic("a replaced search went on") }
-  }
-}
-
-// Returns a front end whose requests have all been read, and that many of which are still going.
-fn start_slow_searches(port: net.Port, slow_text: Str, count: Size) -> FrontEnd {
-  var front = connect(port), burst = ""
-  for i in 0..count { burst.add(ask("{i}", 1, slow_text)) }
-  front.socket.add(burst + ask("quick", 1, ""))
-  if front.reply().box != "quick" { panic("a quick search waited for a slow one") }
-  front
+  check_replaced_searches_stop(edit front, max_slow_searches)
 }
 
 fn main() {
   stem = "z".repeat(255)
   ordinary = random_phrases(1_000_000, 12, latin)
   with_server(ordinary + ["a", "b", "c", "d", "e"].map(last => stem + last), "4G", port => {
-    check_typing(port, ordinary[..max_boxes])
+    check_typing_at_once(port, ordinary[..max_boxes])
     check_largest(port, stem + "z")
   })
 
@@ -92,7 +77,7 @@ fn main() {
   slow_text = wide[0] + "x".repeat(20)
   var interrupted = with_server(wide, "4G", port => {
     check_replacing(port, slow_text)
-    start_slow_searches(port, slow_text, 10)
+    start_slow_searches(port, 10, slow_text, quick_text: "")
   })
 
   // The server was told to stop partway through these.

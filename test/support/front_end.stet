@@ -7,6 +7,16 @@ import random
 import settings
 import streams
 
+// The most boxes that a connection may have, as README.md gives it.
+pub const max_boxes = 2000
+
+// The server admits a connection for each 32 MB of its memory limit. That's because the listener
+// gives connections half of the limit, and talk.stet tells it that each needs 16 MB.
+pub fn admitted_with(memory_limit: Setting) -> Size {
+  megabytes = memory_limit.strip_suffix("M")?.to_int() else panic("the limit isn't in MB")
+  Size(megabytes / 32)
+}
+
 pub unique type FrontEnd { pub socket: net.Conn, lines: streams.LineReader }
 
 pub data Reply { box: Text, number: Int, suggestions: Text }
