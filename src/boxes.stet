@@ -254,8 +254,9 @@ pub fn Boxes.step(edit self, memory: Memory, input: Input) -> Answer? {
   }
 
   box.search.step_within(room)
-  @is_mid_turn = box.search.saved_size() > room
-  box.borrowed = if @is_mid_turn { 0 } else { Size(max(box.search.saved_size() - @room.own, 0)) }
+  saved = box.search.saved_size()
+  @is_mid_turn = saved > room
+  box.borrowed = if @is_mid_turn { 0 } else { Size(max(saved - @room.own, 0)) }
   @lent = lent_to_others + box.borrowed
   if not box.search.is_done() {
     if @is_mid_turn or input is :ended { @line.push_front(name) } else { @line.push_back(name) }

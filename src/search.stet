@@ -154,6 +154,7 @@ pub fn Search.step_within(edit self, room: Size) {
 
   was_scanning = @is_scanning()
   @step()
+  if @saved_size() <= room { return }
 
   // The exact finder's cells have one spot at most, so there's little to gain from emptying those.
   @plain.forget_passed(max(room - (@exact?.saved_size else 0), 0))

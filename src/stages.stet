@@ -34,7 +34,7 @@ pub fn Route.visits(self, stage: Stage) -> Bool {
 pub fn Route.after(self, stage: Stage) -> Stage {
   require stage is not :three_mistakes
 
-  Stage.all.first_where(later => Int(later) > Int(stage) and @visits(later))
+  Stage.all[Int(stage) + 1..].first_where(later => @visits(later))
     else panic("every route visits the last stage")
 }
 
