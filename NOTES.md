@@ -33,15 +33,10 @@
 - Case is ignored before accents are, so "ẛ", which is "ṡ" but for case, counts as an accented s.
 - If a letter has two marks and composes with either one, the first in Unicode's order takes it, in
   whichever case. So "Ḣ" with U+0331 is "ẖ" and a loose U+0307.
-- Each composed character is compared with one other, so the half-typed Korean "하" doesn't find
-  "한국".
 - A mark can skip a combining mark that's a letter of its own. In a, U+0331, U+0301, "á" marks the
   first and the third.
-- A phrase has at most 256 letters. A bad line stops the server from starting, with exit code 1 and
-  the line's number. Blank lines, and spaces around a phrase, are ignored.
 - The phrases are read once, at the start.
-- In a start or an inside match, the text's spaces count as letters. An empty text gets the most
-  popular phrases.
+- An empty text gets the most popular phrases.
 - With `--any-word`, a phrase's first word is inside it if punctuation comes before, as in
   "'s-Hertogenbosch".
 - Both letters of a swapped pair are marked, and the pair can't have another mistake in it.
@@ -59,9 +54,8 @@
 - A connection may be silent for any time between lines, but only for a minute within one. It's also
   dropped if it leaves replies unread for a minute, once they've filled the network's buffers. Its
   boxes wait while those are full, and other connections don't.
-- The server admits a connection for each 32 MB of its memory limit. When it's full, one that has
-  never sent anything may get `error full`, to make room for a new one. One that has sent a line
-  keeps its place while it's idle.
+- When the server is full, a connection that has never sent anything may get `error full`, to make
+  room for a new one.
 - If the front end sends a bad command, the requests before that are still answered, and whatever
   follows it is ignored. Those that were read before a shutdown are answered for about three
   seconds.
