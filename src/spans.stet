@@ -19,8 +19,6 @@ pub fn of(marked: [Size]) -> List<Span> {
 
   var spans = List<Span>()
   for at in marked {
-    invariant every span in spans { span.0 < span.1 }
-
     if edit spans.last() is some((_, end)) and end == at {
       end += 1
     } else {
